@@ -20,7 +20,8 @@ pub data LinkLoad { name: Text, used_kbps: Kbps, spare_kbps: Kbps }
 // The groups and the links are in the scenario's order.
 pub data Allocation { groups: List<Share>, links: List<LinkLoad> }
 
-Allocation is Json { writes_null = true }
+Allocation is Json
+Share is Json { writes_null = true }
 
 // Shares the links among the groups. It fails with a `Mistake` if the scenario has one.
 pub fn allocate(scenario: Scenario) -> Allocation {
