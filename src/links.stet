@@ -8,6 +8,8 @@
 // serves many at once wherever the links have room for all that's asked of them.
 import ./units { Kbps, Rate, Viewers }
 
+part proofs/links
+
 // Asks for `kbps_each` on every link of a route, for each of some viewers. A route holds the
 // positions of links, and has none of them twice.
 pub data Request { route: [Size], viewers: Viewers, kbps_each: Rate }
@@ -20,12 +22,58 @@ pub type Links {
   asked: List<i128>,  // Scratch space for `tally`, kept so that a small turn stays cheap.
 }
 
+// A route names only links that exist, and none of them twice.
+pub spec fn is_route(route: [Size], link_count: Int) -> Bool {
+  every i in 0..route.size {
+    route[i] < link_count and every j in 0..i { route[j] != route[i] }
+  }
+}
+
+pub spec fn crosses(route: [Size], link: Int) -> Bool { route.any(each => each == link) }
+
+// What one grant takes from a link.
+pub spec fn charge(request: Request, viewers: Int, link: Int) -> Int {
+  if crosses(request.route, link) { viewers * request.kbps_each } else { 0 }
+}
+
+// What the first `count` grants take from a link.
+pub spec fn charges(requests: [Request], grants: [Grant], count: Int, link: Int) -> Int {
+  require 0 <= count <= requests.size == grants.size
+
+  range_list(0, count).sum(at => charge(requests[at], grants[at].viewers, link))
+}
+
+// A grant is no more than was asked for, and is frozen only by a link that really has no room.
+pub spec fn is_justified(request: Request, grant: Grant, spare: [Kbps]) -> Bool {
+  match grant.full_link {
+    some(link) => grant.viewers < request.viewers
+      and request.route.has(link)
+      and link < spare.size
+      and spare[link] < request.kbps_each
+    none => grant.viewers <= request.viewers
+  }
+}
+
 pub fn Links.new(capacities: [Kbps]) -> Links {
+  claim result.spare == capacities
+
   Links { spare: copy capacities, asked: List.filled(capacities.size, i128(0)) }
 }
 
 // Returns a grant for each request, and takes what they use from the spare capacity.
 pub fn Links.share(edit self, requests: [Request]) -> List<Grant> {
+  proved require every request in requests { is_route(request.route, @spare.size) }
+  claim result.size == requests.size and @spare.size == old @spare.size
+  claim every link in 0..@spare.size {
+    @spare[link] == (old @spare)[link] - charges(requests, result, requests.size, link)
+  }
+
+  claim every link in 0..@spare.size { @spare[link] <= (old @spare)[link] }
+  claim every at in 0..requests.size { is_justified(requests[at], result[at], @spare) }
+  claim every at in 0..requests.size {
+    result[at].viewers == requests[at].viewers or result[at].full_link is not none
+  }
+
   var rounds = 1
   for request in requests { rounds = max(rounds, request.viewers) }
 
@@ -41,11 +89,19 @@ data Span { after: Int, through: Int, rounds: Int } where 0 <= after < through <
 
 // How many of a request's viewers are served by the end of a span, unless it's frozen first.
 fn quota(request: Request, span: Span) -> Viewers {
+  claim result <= request.viewers
+  claim if span.through == span.rounds { result == request.viewers }
+
   request.viewers.mul_div(span.through, span.rounds, :ceiling) else never
 }
 
 // Plays a span's rounds for the requests at `positions`, which have played all the earlier ones.
 fn Links.play(edit self, requests: [Request], edit grants: [Grant], positions: [Size], span: Span) {
+  proved require is_sound(requests, grants, @spare), every at in positions { at < requests.size }
+  decreases span.through - span.after
+  claim is_progress(requests, old grants, old @spare, grants, @spare)
+  claim every at in positions { not is_waiting(requests[at], grants[at], span) }
+
   var waiting = positions.filter(at => is_waiting(requests[at], grants[at], span))
   if waiting.is_empty() { return }
 
@@ -54,18 +110,16 @@ fn Links.play(edit self, requests: [Request], edit grants: [Grant], positions: [
       i128(grants[a].viewers) * requests[b].viewers < i128(grants[b].viewers) * requests[a].viewers
     })
 
-    for at in waiting { @serve(requests[at], edit grants[at], span) }
+    @serve_all(requests, edit grants, waiting, span)
     return
   }
 
   // A link with room for all that's asked of it can't freeze anyone in this span. So a request that
   // crosses only such links can be served out of turn, and it makes no difference to the others.
   @tally(requests, grants, waiting, span)
-  is_clear = waiting.map(at => requests[at].route.all(link => @asked[link] <= @spare[link]))
-  var contested = List<Size>()
-  for index, at in waiting {
-    if is_clear[index] { @serve(requests[at], edit grants[at], span) } else { contested.push(at) }
-  }
+  clear = waiting.filter(at => @has_room(requests[at]))
+  contested = waiting.filter(at => not @has_room(requests[at]))
+  @serve_all(requests, edit grants, clear, span)
 
   middle = span.after + (span.through - span.after) / 2
   @play(requests, edit grants, contested, Span { ..span, through: middle })
@@ -92,10 +146,65 @@ fn Links.tally(edit self, requests: [Request], grants: [Grant], waiting: [Size],
   }
 }
 
+// Whether every link on a request's route has room for all that the last tally asked of it.
+fn Links.has_room(self, request: Request) -> Bool {
+  request.route.all(link => @asked[link] <= @spare[link])
+}
+
+fn Links.serve_all(
+  edit self,
+  requests: [Request],
+  edit grants: [Grant],
+  order: [Size],
+  span: Span,
+) {
+  proved require is_sound(requests, grants, @spare), every at in order { at < requests.size }
+  claim is_progress(requests, old grants, old @spare, grants, @spare)
+  claim every at in order { not is_waiting(requests[at], grants[at], span) }
+
+  for done, at in order {
+    invariant is_progress(requests, old grants, old @spare, grants, @spare)
+    invariant every i in 0..done { not is_waiting(requests[order[i]], grants[order[i]], span) }
+
+    spec before = grants
+    @serve(requests[at], edit grants[at], span)
+    prove every link in 0..@spare.size {
+      charges(requests, grants, requests.size, link)
+        == charges(requests, before, requests.size, link)
+          + charge(requests[at], grants[at].viewers - before[at].viewers, link)
+    } by {
+      one_grant_changes(requests, before, grants, at, link)
+    }
+  }
+}
+
 // Serves a request up to its quota, or freezes it at the first link that runs out of room.
 fn Links.serve(edit self, request: Request, edit grant: Grant, span: Span) {
-  var viewers = quota(request, span) - grant.viewers
-  for link in request.route {
+  proved require is_route(request.route, @spare.size), is_justified(request, grant, @spare)
+  claim @spare.size == old @spare.size
+  claim every link in 0..@spare.size {
+    @spare[link] == (old @spare)[link] - charge(request, grant.viewers - old grant.viewers, link)
+  }
+
+  claim every link in 0..@spare.size { @spare[link] <= (old @spare)[link] }
+  claim is_justified(request, grant, @spare) and not is_waiting(request, grant, span)
+  claim grant.viewers >= old grant.viewers
+  claim (old grant).full_link is none or grant.full_link is not none
+
+  if not is_waiting(request, grant, span) { return }
+  wanted = quota(request, span) - grant.viewers
+  var viewers = wanted
+  for done, link in request.route {
+    invariant 0 <= viewers <= wanted and grant.viewers == old grant.viewers
+    invariant every i in 0..done { viewers * request.kbps_each <= @spare[request.route[i]] }
+    invariant match grant.full_link {
+      some(full) => viewers < wanted
+        and request.route.has(full)
+        and full < @spare.size
+        and @spare[full] - viewers * request.kbps_each < request.kbps_each
+      none => viewers == wanted
+    }
+
     room = @spare[link] / request.kbps_each
     if room < viewers {
       viewers = room
@@ -103,6 +212,16 @@ fn Links.serve(edit self, request: Request, edit grant: Grant, span: Span) {
     }
   }
 
-  for link in request.route { @spare[link] -= viewers * request.kbps_each }
+  kbps = viewers * request.kbps_each
+  for done, link in request.route {
+    invariant @spare.size == old @spare.size
+    invariant every each in 0..@spare.size {
+      @spare[each]
+        == (old @spare)[each] - if crosses(request.route[..done], each) { kbps } else { 0 }
+    }
+
+    @spare[link] -= kbps
+  }
+
   grant.viewers += viewers
 }
