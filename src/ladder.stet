@@ -1,46 +1,174 @@
 // Raises groups of viewers up the ladder of qualities. Everything here goes by position, not name.
 //
 // Level 0 is for viewers who aren't admitted, level 1 is the minimum quality, and so on upward.
-import ./links { Links, Request }
+import ./links { Grant, Links, Request, charge, charges, crosses, is_route }
 import ./units { Kbps, Viewers, Weight }
+
+part proofs/ladder
 
 // `top` is the highest level that the group's devices can play.
 pub data Audience { viewers: Viewers, route: List<Size>, weight: Weight, top: Size }
 
-// `rates` has the data rate of each level. It starts at 0 and rises.
+// `rates` has the data rate of each level.
 pub data Network { rates: List<Kbps>, capacities: List<Kbps>, groups: List<Audience> }
 
-// How many of a group's viewers are at each level up to its top, and the first link that froze any.
+// How many of a group's viewers are at each level that it's been offered, and the first link that
+// froze any of them. Only those at the last level may still move.
 pub data Placement { at_level: List<Viewers>, limit: Size? = none }
 
 // A placement for each group, and the capacity that's left on each link.
 pub data Outcome { placements: List<Placement>, spare: List<Kbps> }
 
+pub spec fn is_valid(network: Network) -> Bool {
+  is_ladder(network.rates) and every group in network.groups {
+    1 <= group.top < network.rates.size and is_route(group.route, network.capacities.size)
+  }
+}
+
+pub spec fn is_ladder(rates: [Kbps]) -> Bool {
+  rates.size >= 2 and rates[0] == 0 and every j in 0..rates.size {
+    every i in 0..j { rates[i] < rates[j] }
+  }
+}
+
+// What a group's viewers stream in all.
+pub spec fn traffic(rates: [Kbps], at_level: [Viewers]) -> Int {
+  range_list(0, min(at_level.size, rates.size)).sum(level => at_level[level] * rates[level])
+}
+
+// What a link carries.
+pub spec fn load(network: Network, placements: [Placement], link: Int) -> Int {
+  require placements.size == network.groups.size
+
+  range_list(0, placements.size).sum(at => {
+    if crosses(network.groups[at].route, link) {
+      traffic(network.rates, placements[at].at_level)
+    } else {
+      0
+    }
+  })
+}
+
+// What a link would carry if every admitted viewer were at level 1.
+pub spec fn base_load(network: Network, placements: [Placement], link: Int) -> Int {
+  require placements.size == network.groups.size, network.rates.size >= 2
+
+  range_list(0, placements.size).sum(at => {
+    group = network.groups[at]
+    if crosses(group.route, link) {
+      (group.viewers - (placements[at].at_level.first() else 0)) * network.rates[1]
+    } else {
+      0
+    }
+  })
+}
+
+// This link is on the route, and has no room for one more viewer to move up from `level`.
+pub spec fn blocks(link: Size, route: [Size], level: Int, rates: [Kbps], spare: [Kbps]) -> Bool {
+  route.has(link)
+    and link < spare.size
+    and 0 <= level < rates.size - 1
+    and spare[link] < rates[level + 1] - rates[level]
+}
+
+// A placement has all of the group's viewers. Any who are below its last level are blocked, and the
+// lowest of them by its limit.
+pub spec fn is_settled(
+  group: Audience,
+  placement: Placement,
+  rates: [Kbps],
+  spare: [Kbps],
+) -> Bool {
+  at_level = placement.at_level
+  1 <= at_level.size <= group.top + 1
+    and at_level.sum() == group.viewers
+    and (every level in 0..at_level.size - 1 {
+      at_level[level] == 0
+        or any link in group.route { blocks(link, group.route, level, rates, spare) }
+    })
+    and match placement.limit {
+      some(link) => any level in 0..at_level.size - 1 {
+        is_lowest(at_level, level) and blocks(link, group.route, level, rates, spare)
+      }
+      none => every level in 0..at_level.size - 1 { at_level[level] == 0 }
+    }
+}
+
+pub spec fn is_lowest(at_level: [Viewers], level: Int) -> Bool {
+  0 <= level < at_level.size
+    and at_level[level] > 0
+    and every below in 0..level { at_level[below] == 0 }
+}
+
 pub fn climb(network: Network) -> Outcome {
+  proved require is_valid(network)
+  claim is_consistent(network, result.placements, result.spare)
+  claim every at in 0..network.groups.size {
+    result.placements[at].at_level.size == network.groups[at].top + 1
+  }
+
+  claim has_admitted_first(network, result.placements)
+
   var links = Links.new(network.capacities)
-  var placements = network.groups.map(group => outside(group))
+  var placements = network.groups.map(group => Placement { at_level: [group.viewers] })
+  proof nobody_is_admitted(network, placements)
 
   // Admission is a single turn that every group takes part in, whatever its plan.
   admission = List<Step>.filled_by(network.groups.size, group => Step { group, level: 1 })
   take_turn(network, admission, edit links, edit placements)
+  proof admission_is_full(network, placements, links.spare)
+  spec admitted = placements
 
   steps = upgrades_in_order(network)
   var start: Size = 0
   while start < steps.size {
+    invariant start <= steps.size and is_consistent(network, placements, links.spare)
+    invariant has_taken(steps, start, placements)
+    invariant keeps_admission(admitted, placements)
+
     var end = start + 1
-    while end < steps.size and not is_earlier(network, steps[start], steps[end]) { end += 1 }
+    while end < steps.size and not is_earlier(network, steps[start], steps[end]) {
+      invariant start < end <= steps.size
+      invariant every i in start..end { not is_earlier(network, steps[start], steps[i]) }
+
+      end += 1
+    }
+
+    proof tie_is_a_turn(network, steps, start, end, placements)
+    spec before = placements
     take_turn(network, steps[start..end], edit links, edit placements)
+    proof turn_was_taken(network, steps, start, end, before, placements)
     start = end
   }
 
+  proof all_were_taken(network, steps, placements)
+  proof admission_stands(network, admitted, placements)
   Outcome { placements, spare: links.spare }
 }
 
-// A group before any of its viewers are admitted.
-fn outside(group: Audience) -> Placement {
-  var at_level = List<Viewers>.filled(group.top + 1, 0)
-  at_level[0] = group.viewers
-  Placement { at_level }
+// Every group is settled, and each link's load and spare capacity add up to its capacity.
+pub spec fn is_consistent(network: Network, placements: [Placement], spare: [Kbps]) -> Bool {
+  placements.size == network.groups.size
+    and spare.size == network.capacities.size
+    and (every link in 0..spare.size {
+      load(network, placements, link) + spare[link] == network.capacities[link]
+    })
+    and every at in 0..placements.size {
+      is_settled(network.groups[at], placements[at], network.rates, spare)
+    }
+}
+
+// If any of a group's viewers were refused, its limit couldn't take one more even with no upgrades.
+pub spec fn has_admitted_first(network: Network, placements: [Placement]) -> Bool {
+  placements.size == network.groups.size
+    and network.rates.size >= 2
+    and every placement in placements {
+      if (placement.at_level.first() else 0) > 0 {
+        placement.limit is some(link)
+          and link < network.capacities.size
+          and base_load(network, placements, link) + network.rates[1] > network.capacities[link]
+      }
+    }
 }
 
 // A group's chance to move viewers up to `level` from the one below.
@@ -53,11 +181,21 @@ fn is_earlier(network: Network, a: Step, b: Step) -> Bool {
 }
 
 fn upgrades_in_order(network: Network) -> List<Step> {
+  proved require is_valid(network)
+  claim is_schedule(network, result)
+
   var steps = List<Step>()
   for group, audience in network.groups {
-    for level in 2..audience.top + 1 { steps.push(Step { group, level }) }
+    invariant lists_upgrades_before(network, steps, group, 2)
+
+    for level in 2..audience.top + 1 {
+      invariant lists_upgrades_before(network, steps, group, level)
+
+      steps.push(Step { group, level })
+    }
   }
 
+  proof turn_order_is_valid(network, steps)
   steps.sort_with((a, b) => is_earlier(network, a, b))
   steps
 }
@@ -67,17 +205,62 @@ fn upgrades_in_order(network: Network) -> List<Step> {
 // Only the viewers who don't fit are frozen. Those who do still get the group's later steps, since
 // a higher step may cost less than this one, and so fit in what's left.
 fn take_turn(network: Network, steps: [Step], edit links: Links, edit placements: [Placement]) {
+  proved require is_valid(network), is_consistent(network, placements, links.spare)
+  proved require is_turn(network, steps, placements)
+  claim is_consistent(network, placements, links.spare)
+  claim has_advanced(steps, old placements, placements)
+
   requests = steps.map(step => Request {
     route: network.groups[step.group].route,
     viewers: placements[step.group].at_level[step.level - 1],
     kbps_each: network.rates[step.level] - network.rates[step.level - 1],
   })
 
-  for at, grant in links.share(requests) {
-    step = steps[at]
-    edit placement = placements[step.group]
-    placement.at_level[step.level - 1] -= grant.viewers
-    placement.at_level[step.level] += grant.viewers
-    if placement.limit is none { placement.limit = grant.full_link }
+  grants = links.share(requests)
+  proof stay_settled(network, placements, old links.spare, links.spare)
+  for at, grant in grants {
+    invariant has_advanced(steps[..at], old placements, placements)
+    invariant every group in 0..placements.size {
+      is_settled(network.groups[group], placements[group], network.rates, links.spare)
+    }
+
+    invariant every link in 0..links.spare.size {
+      load(network, placements, link)
+        == load(network, old placements, link) + charges(requests, grants, at, link)
+    }
+
+    spec before = placements
+    spec group = steps[at].group
+    prove placements[group] == (old placements)[group]
+    placements[steps[at].group].raise(grant)
+    proof raise_settles(
+      network.groups[group],
+      before[group],
+      placements[group],
+      grant,
+      network.rates,
+      links.spare,
+    )
+    prove every link in 0..links.spare.size {
+      load(network, placements, link)
+        == load(network, before, link) + charge(requests[at], grant.viewers, link)
+    } by {
+      raise_adds_load(network, before, placements, group, grant, link)
+    }
+
+    prove every link in 0..links.spare.size {
+      charges(requests, grants, at + 1, link)
+        == charges(requests, grants, at, link) + charge(requests[at], grant.viewers, link)
+    }
   }
+}
+
+// Moves the viewers that were granted from the last level to a new one.
+fn Placement.raise(edit self, grant: Grant) {
+  proved require @at_level.size >= 1, grant.viewers <= @at_level[@at_level.size - 1]
+  claim is_raised(old self, self, grant)
+
+  @at_level[@at_level.size - 1] -= grant.viewers
+  @at_level.push(grant.viewers)
+  if @limit is none { @limit = grant.full_link }
 }
