@@ -1,7 +1,10 @@
 // What the caller describes, by name, and how that's checked and turned into a Network.
 import json { Json }
-import ./ladder { Audience, Network }
+import ./ladder { Audience, Network, is_ladder, is_valid }
+import ./links { crosses, is_route }
 import ./units { Kbps, Rate, Viewers, Weight }
+
+part proofs/scenario
 
 pub data Quality { name: Text, kbps: Rate }
 pub data Plan { name: Text, weight: Weight }
@@ -48,11 +51,60 @@ Mistake is Shown {
   }
 }
 
+// A scenario that has none of the mistakes above.
+pub spec fn is_well_formed(scenario: Scenario) -> Bool {
+  scenario.qualities.size > 0
+    and has_distinct_rates(scenario.qualities)
+    and are_distinct(scenario.qualities.map(quality => quality.name))
+    and are_distinct(scenario.plans.map(plan => plan.name))
+    and are_distinct(scenario.links.map(link => link.name))
+    and are_distinct(scenario.groups.map(group => group.name))
+    and every group in scenario.groups { refers_well(scenario, group) }
+}
+
+// A group names only what the scenario has, and each link once.
+pub spec fn refers_well(scenario: Scenario, group: Group) -> Bool {
+  scenario.plans.any(plan => plan.name == group.plan)
+    and (group.device_limit is none
+      or scenario.qualities.any(quality => group.device_limit == quality.name))
+    and are_distinct(group.links)
+    and every name in group.links { scenario.links.any(link => link.name == name) }
+}
+
+pub spec fn are_distinct(names: [Text]) -> Bool {
+  every j in 0..names.size {
+    every i in 0..j { names[i] != names[j] }
+  }
+}
+
+pub spec fn has_distinct_rates(qualities: [Quality]) -> Bool {
+  every j in 0..qualities.size {
+    every i in 0..j { qualities[i].kbps != qualities[j].kbps }
+  }
+}
+
+// This rate isn't above the group's device limit.
+pub spec fn is_permitted(scenario: Scenario, group: Group, kbps: Int) -> Bool {
+  every quality in scenario.qualities {
+    if group.device_limit is some(name) and name == quality.name { kbps <= quality.kbps }
+  }
+}
+
 // The qualities from the minimum up. The one at position `n` is level `n + 1` of the Network.
-pub fn Scenario.ladder(self) -> List<Quality> { @qualities.sorted_by(quality => quality.kbps) }
+pub fn Scenario.ladder(self) -> List<Quality> {
+  claim is_permutation(result, @qualities)
+  claim every j in 0..result.size {
+    every i in 0..j { result[i].kbps <= result[j].kbps }
+  }
+
+  @qualities.sorted_by(quality => quality.kbps)
+}
 
 // The Network has the same links and groups as the scenario, in the same order.
 pub fn Scenario.network(self) -> Network {
+  claim succeeds == is_well_formed(self)
+  claim if succeeds { is_valid(result) and describes(result, self, @ladder()) }
+
   ladder = @ladder()
   rates = rates_by_level(ladder)
   qualities = positions(:quality, ladder.map(quality => quality.name))
@@ -61,7 +113,14 @@ pub fn Scenario.network(self) -> Network {
   _ = positions(:group, @groups.map(group => group.name))
 
   var groups = List<Audience>()
-  for group in @groups {
+  for done, group in @groups {
+    invariant groups.size == done and every at in 0..done { refers_well(self, @groups[at]) }
+    invariant every at in 0..done {
+      stands_for(groups[at], @groups[at], self, ladder)
+        and 1 <= groups[at].top <= ladder.size
+        and is_route(groups[at].route, @links.size)
+    }
+
     route = route_of(group, links)
     weight = @plans[look_up(plans, :plan, group.plan, group)].weight
     top = match group.device_limit {
@@ -69,6 +128,7 @@ pub fn Scenario.network(self) -> Network {
       none => ladder.size
     }
 
+    prove @qualities.has(ladder[top - 1])
     groups.push(Audience { viewers: group.viewers, route, weight, top })
   }
 
@@ -76,6 +136,13 @@ pub fn Scenario.network(self) -> Network {
 }
 
 fn rates_by_level(ladder: [Quality]) -> List<Kbps> {
+  proved require every j in 0..ladder.size {
+    every i in 0..j { ladder[i].kbps <= ladder[j].kbps }
+  }
+
+  claim succeeds == (ladder.size > 0 and has_distinct_rates(ladder))
+  claim if succeeds { is_ladder(result) and are_rates_of(result, ladder) }
+
   if ladder.is_empty() { fail Mistake.no_qualities }
   var rates: List<Kbps> = [0]
   for at, quality in ladder {
@@ -90,8 +157,13 @@ fn rates_by_level(ladder: [Quality]) -> List<Kbps> {
 }
 
 fn positions(kind: Kind, names: [Text]) -> Map<Text, Size> {
+  claim succeeds == are_distinct(names)
+  claim if succeeds { is_index(result, names) }
+
   var found = Map<Text, Size>()
   for at, name in names {
+    invariant is_index(found, names[..at])
+
     if found.has(name) { fail Mistake.repeated_name(kind, name) }
     found[name] = at
   }
@@ -104,8 +176,21 @@ fn look_up(known: Map<Text, Size>, kind: Kind, name: Str, group: Group) -> Size 
 }
 
 fn route_of(group: Group, links: Map<Text, Size>) -> List<Size> {
+  proved require every a, at in links {
+    every b, other in links { a == b or at != other }
+  }
+
+  claim succeeds == (are_distinct(group.links) and every name in group.links { links.has(name) })
+  claim if succeeds {
+    result.size == group.links.size
+      and every at, name in group.links { links.get(name) == result[at] }
+  }
+
   var route = Set<Size>()
-  for name in group.links {
+  for done, name in group.links {
+    invariant route.keys().size == done and are_distinct(group.links[..done])
+    invariant every at in 0..done { links.get(group.links[at]) == route.keys()[at] }
+
     link = look_up(links, :link, name, group)
     if route.has(link) { fail Mistake.repeated_link(group.name, name) }
     route.add(link)

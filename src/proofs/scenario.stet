@@ -1,0 +1,38 @@
+part of scenario
+
+// The network says by position what the scenario says by name.
+pub spec fn describes(network: Network, scenario: Scenario, ladder: [Quality]) -> Bool {
+  is_permutation(ladder, scenario.qualities)
+    and are_rates_of(network.rates, ladder)
+    and network.capacities == scenario.links.map(link => link.capacity_kbps)
+    and network.groups.size == scenario.groups.size
+    and every at in 0..scenario.groups.size {
+      stands_for(network.groups[at], scenario.groups[at], scenario, ladder)
+    }
+}
+
+pub spec fn are_rates_of(rates: [Kbps], ladder: [Quality]) -> Bool {
+  rates.size == ladder.size + 1 and every at in 0..ladder.size { rates[at + 1] == ladder[at].kbps }
+}
+
+pub spec fn stands_for(
+  audience: Audience,
+  group: Group,
+  scenario: Scenario,
+  ladder: [Quality],
+) -> Bool {
+  audience.viewers == group.viewers
+    and (any plan in scenario.plans { plan.name == group.plan and plan.weight == audience.weight })
+    and (every at, link in scenario.links {
+      crosses(audience.route, at) == group.links.has(link.name)
+    })
+    and every at, quality in ladder {
+      (at < audience.top) == is_permitted(scenario, group, quality.kbps)
+    }
+}
+
+// The map has each name's position, and nothing else.
+spec fn is_index(found: Map<Text, Size>, names: [Text]) -> Bool {
+  (every at, name in names { found.get(name) is some(position) and position == at })
+    and every name, at in found { at < names.size and names[at] == name }
+}
