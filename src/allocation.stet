@@ -1,8 +1,17 @@
 // The library's entry point: `allocate` takes a Scenario and returns an Allocation.
 import json { Json }
-import ./ladder { Placement, climb }
-import ./scenario { Group, Link, Quality, Scenario }
+import ./ladder {
+  Audience, Network, Outcome, Placement, base_load, blocks, climb, has_admitted_first,
+  is_consistent, is_ladder, is_lowest, is_settled, is_valid, load, traffic,
+}
+import ./links { crosses }
+import ./rules
+import ./scenario {
+  Group, Link, Quality, Scenario, are_rates_of, describes, is_well_formed, stands_for,
+}
 import ./units { Kbps, Rate, Viewers }
+
+part proofs/allocation
 
 // So many viewers of a group may play this quality, and none better.
 pub data Ceiling { quality: Text, kbps: Rate, viewers: Viewers }
@@ -25,35 +34,53 @@ Share is Json { writes_null = true }
 
 // Shares the links among the groups. It fails with a `Mistake` if the scenario has one.
 pub fn allocate(scenario: Scenario) -> Allocation {
-  outcome = climb(scenario.network())
+  claim succeeds == is_well_formed(scenario)
+  claim if succeeds { rules.is_within_capacity(scenario, result) }
+  claim if succeeds { rules.admits_before_upgrading(scenario, result) }
+  claim if succeeds { rules.leaves_no_step(scenario, result) }
+  claim if succeeds { rules.places_every_viewer(scenario, result) }
+  claim if succeeds { rules.names_true_limits(scenario, result) }
+
+  network = scenario.network()
+  outcome = climb(network)
   ladder = scenario.ladder()
-  Allocation {
-    groups: List.filled_by(scenario.groups.size, at => {
-      share_of(scenario.groups[at], outcome.placements[at], ladder, scenario.links)
-    }),
-    links: List.filled_by(
-      scenario.links.size,
-      at => load_of(scenario.links[at], outcome.spare[at]),
-    ),
-  }
+  groups = List.filled_by(scenario.groups.size, at => {
+    share_of(scenario.groups[at], outcome.placements[at], ladder, scenario.links)
+  })
+
+  links = List.filled_by(scenario.links.size, at => load_of(scenario.links[at], outcome.spare[at]))
+  allocation = Allocation { groups, links }
+  proof rules_carry_over(scenario, ladder, network, outcome, allocation)
+  allocation
 }
 
 fn share_of(group: Group, placement: Placement, ladder: [Quality], links: [Link]) -> Share {
+  claim tells_of(result, group, placement, ladder, links)
+
+  Share {
+    name: group.name,
+    refused: placement.at_level[0],
+    ceilings: ceilings_of(placement.at_level, ladder),
+    limited_by: if placement.limit is some(link) { links[link].name } else { none },
+  }
+}
+
+fn ceilings_of(at_level: [Viewers], ladder: [Quality]) -> List<Ceiling> {
+  require 1 <= at_level.size <= ladder.size + 1
+  claim lists_levels(result, at_level, ladder)
+
   var ceilings = List<Ceiling>()
-  for level in 1..placement.at_level.size {
+  for level in 1..at_level.size {
+    invariant lists_levels(ceilings, at_level[..level], ladder)
+
     quality = ladder[level - 1]
-    viewers = placement.at_level[level]
+    viewers = at_level[level]
     if viewers > 0 {
       ceilings.push(Ceiling { quality: quality.name, kbps: quality.kbps, viewers })
     }
   }
 
-  Share {
-    name: group.name,
-    refused: placement.at_level[0],
-    ceilings,
-    limited_by: if placement.limit is some(link) { links[link].name } else { none },
-  }
+  ceilings
 }
 
 fn load_of(link: Link, spare_kbps: Kbps) -> LinkLoad {

@@ -1,0 +1,132 @@
+// The rules that `allocate` is proved to keep, in terms of only what it takes and what it returns.
+// None of this runs.
+import ./allocation { Allocation, LinkLoad, Share }
+import ./scenario { Group, Scenario, is_permitted }
+
+// The allocation has the scenario's groups and links, in order. The other rules take that as given.
+pub spec fn lines_up(scenario: Scenario, allocation: Allocation) -> Bool {
+  allocation.groups.size == scenario.groups.size
+    and allocation.links.size == scenario.links.size
+    and (every at, group in scenario.groups { allocation.groups[at].name == group.name })
+    and every at, link in scenario.links { allocation.links[at].name == link.name }
+}
+
+// No link carries more than its capacity, and the figures that are reported for it are exact.
+pub spec fn is_within_capacity(scenario: Scenario, allocation: Allocation) -> Bool {
+  lines_up(scenario, allocation) and every at, link in scenario.links {
+    carried = kbps_on(link.name, scenario.groups, allocation.groups)
+    carried <= link.capacity_kbps
+      and allocation.links[at].used_kbps == carried
+      and allocation.links[at].spare_kbps == link.capacity_kbps - carried
+  }
+}
+
+// Viewers are refused only if the group's limiting link couldn't take one more at any quality, even
+// with everyone on it at that same quality. That includes the minimum, so upgrades aren't the
+// cause.
+pub spec fn admits_before_upgrading(scenario: Scenario, allocation: Allocation) -> Bool {
+  lines_up(scenario, allocation) and every share in allocation.groups {
+    share.refused == 0 or any link in scenario.links {
+      share.limited_by == link.name and every quality in scenario.qualities {
+        (viewers_on(link.name, scenario.groups, allocation.groups) + 1) * quality.kbps
+          > link.capacity_kbps
+      }
+    }
+  }
+}
+
+// No viewer, admitted or not, could move to a better permitted quality on the spare capacity.
+pub spec fn leaves_no_step(scenario: Scenario, allocation: Allocation) -> Bool {
+  lines_up(scenario, allocation) and every at, group in scenario.groups {
+    share = allocation.groups[at]
+    (share.refused == 0 or is_stuck(scenario, group, 0, allocation.links))
+      and every ceiling in share.ceilings {
+        is_stuck(scenario, group, ceiling.kbps, allocation.links)
+      }
+  }
+}
+
+// Each viewer is refused or has one ceiling, which is a real quality that their device can play.
+pub spec fn places_every_viewer(scenario: Scenario, allocation: Allocation) -> Bool {
+  lines_up(scenario, allocation)
+    and every at, group in scenario.groups { places_group(scenario, group, allocation.groups[at]) }
+}
+
+// A limiting link is on the group's route, and has no room for its worst-off viewers to move up,
+// though their devices would let them. With no such link, everyone has the best that they can play.
+pub spec fn names_true_limits(scenario: Scenario, allocation: Allocation) -> Bool {
+  lines_up(scenario, allocation) and every at, group in scenario.groups {
+    has_true_limit(scenario, group, allocation.groups[at], allocation.links)
+  }
+}
+
+pub spec fn kbps_on(link: Text, groups: [Group], shares: [Share]) -> Int {
+  require shares.size == groups.size
+
+  range_list(0, groups.size)
+    .sum(at => if groups[at].links.has(link) { streamed(shares[at]) } else { 0 })
+}
+
+pub spec fn viewers_on(link: Text, groups: [Group], shares: [Share]) -> Int {
+  require shares.size == groups.size
+
+  range_list(0, groups.size)
+    .sum(at => if groups[at].links.has(link) { admitted(shares[at]) } else { 0 })
+}
+
+pub spec fn streamed(share: Share) -> Int {
+  share.ceilings.sum(ceiling => ceiling.viewers * ceiling.kbps)
+}
+
+pub spec fn admitted(share: Share) -> Int { share.ceilings.sum(ceiling => ceiling.viewers) }
+
+// The group's devices can play nothing better than this rate.
+pub spec fn is_best(scenario: Scenario, group: Group, kbps: Int) -> Bool {
+  every quality in scenario.qualities {
+    quality.kbps <= kbps or not is_permitted(scenario, group, quality.kbps)
+  }
+}
+
+// The link is on the group's route, and has no room for one viewer at this rate to go any higher.
+pub spec fn holds_back(link: LinkLoad, scenario: Scenario, group: Group, kbps: Int) -> Bool {
+  group.links.has(link.name) and every quality in scenario.qualities {
+    quality.kbps <= kbps or link.spare_kbps < quality.kbps - kbps
+  }
+}
+
+pub spec fn is_stuck(scenario: Scenario, group: Group, kbps: Int, links: [LinkLoad]) -> Bool {
+  is_best(scenario, group, kbps) or any link in links { holds_back(link, scenario, group, kbps) }
+}
+
+pub spec fn places_group(scenario: Scenario, group: Group, share: Share) -> Bool {
+  share.refused + admitted(share) == group.viewers and every at, ceiling in share.ceilings {
+    ceiling.viewers > 0
+      and scenario.qualities.any(
+        quality => quality.name == ceiling.quality and quality.kbps == ceiling.kbps
+      )
+      and is_permitted(scenario, group, ceiling.kbps)
+      and every below in 0..at { share.ceilings[below].kbps < ceiling.kbps }
+  }
+}
+
+pub spec fn has_true_limit(
+  scenario: Scenario,
+  group: Group,
+  share: Share,
+  links: [LinkLoad],
+) -> Bool {
+  match share.limited_by {
+    some(name) => group.viewers > 0
+      and not is_best(scenario, group, lowest_rate(share))
+      and any link in links {
+        link.name == name and holds_back(link, scenario, group, lowest_rate(share))
+      }
+    none => share.refused == 0
+      and every ceiling in share.ceilings { is_best(scenario, group, ceiling.kbps) }
+  }
+}
+
+// The rate of a group's worst-off viewers.
+pub spec fn lowest_rate(share: Share) -> Int {
+  if share.refused > 0 or share.ceilings.is_empty() { 0 } else { share.ceilings[0].kbps }
+}
