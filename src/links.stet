@@ -212,15 +212,16 @@ fn Links.serve(edit self, request: Request, edit grant: Grant, span: Span) {
     }
   }
 
-  kbps = viewers * request.kbps_each
+  // The product stays in the loop, since only a link's capacity keeps it from overflowing.
   for done, link in request.route {
     invariant @spare.size == old @spare.size
     invariant every each in 0..@spare.size {
       @spare[each]
-        == (old @spare)[each] - if crosses(request.route[..done], each) { kbps } else { 0 }
+        == (old @spare)[each]
+          - if crosses(request.route[..done], each) { viewers * request.kbps_each } else { 0 }
     }
 
-    @spare[link] -= kbps
+    @spare[link] -= viewers * request.kbps_each
   }
 
   grant.viewers += viewers

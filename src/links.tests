@@ -33,6 +33,11 @@ test "the largest numbers don't overflow" {
   expect served([most], [cheap, cheap]) == [most / 2 + 1, most / 2]
 }
 
+test "a request with no links is served in full, even if its total wouldn't fit in an Int" {
+  most = Int.max_value()
+  expect served([], [Request { route: [], viewers: most, kbps_each: 3 }]) == [most]
+}
+
 // The rule at the top of links.stet, followed one viewer at a time.
 fn share_slowly(edit spare: List<Kbps>, requests: [Request]) -> List<Grant> {
   var grants = requests.map(_ => Grant {})
