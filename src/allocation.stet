@@ -34,6 +34,8 @@ Share is Json { writes_null = true }
 
 // Shares the links among the groups. It fails with a `Mistake` if the scenario has one.
 pub fn allocate(scenario: Scenario) -> Allocation {
+  claim terminates
+  claim never panics except ["deep recursion"]  // `Links.play` recurses, at most 64 deep.
   claim succeeds == is_well_formed(scenario)
   claim if succeeds { rules.is_within_capacity(scenario, result) }
   claim if succeeds { rules.admits_before_upgrading(scenario, result) }

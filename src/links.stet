@@ -21,6 +21,7 @@ pub type Links {
   pub readonly spare: List<Kbps>,
   asked: List<i128>,  // Scratch space for `tally`, kept so that a small turn stays cheap.
 }
+  claim @asked.size == @spare.size
 
 // A route names only links that exist, and none of them twice.
 pub spec fn is_route(route: [Size], link_count: Int) -> Bool {
