@@ -122,22 +122,22 @@ pub fn climb(network: Network) -> Outcome {
   steps = upgrades_in_order(network)
   var start: Size = 0
   while start < steps.size {
-    invariant start <= steps.size and is_consistent(network, placements, links.spare)
-    invariant has_taken(steps, start, placements)
+    // Spare capacity only shrinks, so viewers who were frozen in one turn stay blocked.
+    invariant is_consistent(network, placements, links.spare)
+
+    // No upgrade changes who was refused.
     invariant keeps_admission(admitted, placements)
+    invariant has_taken(steps, start, placements)
 
     var end = start + 1
     while end < steps.size and not is_earlier(network, steps[start], steps[end]) {
-      invariant start < end <= steps.size
       invariant every i in start..end { not is_earlier(network, steps[start], steps[i]) }
 
       end += 1
     }
 
     proof tie_is_a_turn(network, steps, start, end, placements)
-    spec before = placements
     take_turn(network, steps[start..end], edit links, edit placements)
-    proof turn_was_taken(network, steps, start, end, before, placements)
     start = end
   }
 
@@ -186,8 +186,6 @@ fn upgrades_in_order(network: Network) -> List<Step> {
 
   var steps = List<Step>()
   for group, audience in network.groups {
-    invariant lists_upgrades_before(network, steps, group, 2)
-
     for level in 2..audience.top + 1 {
       invariant lists_upgrades_before(network, steps, group, level)
 

@@ -163,9 +163,10 @@ fn Links.serve_all(
   claim is_progress(requests, old grants, old @spare, grants, @spare)
   claim every at in order { not is_waiting(requests[at], grants[at], span) }
 
-  for done, at in order {
+  for at in order {
+    // Whatever the order, the links are charged for just what's served. Only fairness depends on
+    // it.
     invariant is_progress(requests, old grants, old @spare, grants, @spare)
-    invariant every i in 0..done { not is_waiting(requests[order[i]], grants[order[i]], span) }
 
     spec before = grants
     @serve(requests[at], edit grants[at], span)
@@ -215,7 +216,6 @@ fn Links.serve(edit self, request: Request, edit grant: Grant, span: Span) {
 
   // The product stays in the loop, since only a link's capacity keeps it from overflowing.
   for done, link in request.route {
-    invariant @spare.size == old @spare.size
     invariant every each in 0..@spare.size {
       @spare[each]
         == (old @spare)[each]

@@ -93,27 +93,17 @@ spec fn reports(loads: [LinkLoad], links: [Link], spare: [Kbps]) -> Bool {
 proof fn top_is_best(both: Both, level: Int) {
   require agrees(both), 0 <= level <= both.audience.top
   claim rules.is_best(both.scenario, both.group, both.rates[level]) == (level == both.audience.top)
-
-  prove if level < both.audience.top { both.scenario.qualities.has(both.ladder[level]) }
-  prove every quality in both.scenario.qualities { both.ladder.has(quality) }
 }
 
 proof fn block_holds_back(both: Both, level: Int, link: Size) {
   require agrees(both), blocks(link, both.audience.route, level, both.rates, both.spare)
   claim rules.holds_back(both.loads[link], both.scenario, both.group, both.rates[level])
-
-  prove crosses(both.audience.route, link)
-  prove every quality in both.scenario.qualities { both.ladder.has(quality) }
-  prove every quality in both.ladder {
-    quality.kbps <= both.rates[level] or quality.kbps >= both.rates[level + 1]
-  }
 }
 
 proof fn level_is_stuck(both: Both, level: Int) {
   require agrees(both), 0 <= level <= both.audience.top, both.placement.at_level[level] > 0
   claim rules.is_stuck(both.scenario, both.group, both.rates[level], both.loads)
 
-  top_is_best(both, level)
   if both.audience.route.first_where(
     link => blocks(link, both.audience.route, level, both.rates, both.spare)
   ) is some(link) {
@@ -142,8 +132,6 @@ proof fn group_is_placed(both: Both) {
   claim rules.places_group(both.scenario, both.group, both.share)
   claim rules.streamed(both.share) == traffic(both.rates, both.placement.at_level)
 
-  prove every quality in both.ladder { both.scenario.qualities.has(quality) }
-
   sum_same(
     range_list(1, both.placement.at_level.size),
     level => both.placement.at_level[level] * both.ladder[level - 1].kbps,
@@ -162,8 +150,6 @@ proof fn limit_is_true(both: Both) {
       level => is_lowest(at_level, level)
         and blocks(link, both.audience.route, level, both.rates, both.spare)
     ) is some(level) {
-      prove rules.lowest_rate(both.share) == both.rates[level]
-      top_is_best(both, level)
       block_holds_back(both, level, link)
     }
   }

@@ -44,28 +44,9 @@ spec fn is_schedule(network: Network, steps: [Step]) -> Bool {
     }
 }
 
-proof fn order_is_transitive(network: Network, a: Step, b: Step, c: Step) {
-  require is_upgrade(network, a), is_upgrade(network, b), is_upgrade(network, c)
-  claim if is_earlier(network, a, c) { is_earlier(network, a, b) or is_earlier(network, b, c) }
-  claim if is_earlier(network, a, b) and is_earlier(network, b, c) { is_earlier(network, a, c) }
-}
-
 proof fn turn_order_is_valid(network: Network, steps: [Step]) {
   require every step in steps { is_upgrade(network, step) }
   claim is_strict_weak_order(steps, (a, b) => is_earlier(network, a, b))
-
-  prove every a in steps {
-    every b in steps {
-      every c in steps {
-        (if is_earlier(network, a, c) { is_earlier(network, a, b) or is_earlier(network, b, c) })
-          and (if is_earlier(network, a, b) and is_earlier(network, b, c) {
-            is_earlier(network, a, c)
-          })
-      }
-    }
-  } by {
-    order_is_transitive(network, a, b, c)
-  }
 }
 
 // Turns
@@ -118,29 +99,8 @@ proof fn tie_is_a_turn(
 
   prove every i in start..end { steps[i].level == placements[steps[i].group].at_level.size } by {
     next = placements[steps[i].group].at_level.size
-    if next < steps[i].level {
-      prove has_step(steps, steps[i].group, next)
-      if steps.find_where(step => step.group == steps[i].group and step.level == next) is some(j) {
-        prove j >= start
-        prove is_earlier(network, steps[j], steps[i])
-        order_is_transitive(network, steps[j], steps[start], steps[i])
-      }
-    }
+    if next < steps[i].level { prove has_step(steps, steps[i].group, next) }
   }
-}
-
-proof fn turn_was_taken(
-  network: Network,
-  steps: [Step],
-  start: Int,
-  end: Int,
-  before: [Placement],
-  after: [Placement],
-) {
-  require 0 <= start < end <= steps.size, are_distinct(steps), has_taken(steps, start, before)
-  require is_turn(network, steps[start..end], before),
-    has_advanced(steps[start..end], before, after)
-  claim has_taken(steps, end, after)
 }
 
 proof fn all_were_taken(network: Network, steps: [Step], placements: [Placement]) {
@@ -148,10 +108,6 @@ proof fn all_were_taken(network: Network, steps: [Step], placements: [Placement]
   require placements.size == network.groups.size
   require every placement in placements { placement.at_level.size >= 2 }
   claim every at in 0..placements.size { placements[at].at_level.size > network.groups[at].top }
-
-  prove every at in 0..placements.size {
-    network.groups[at].top < 2 or has_step(steps, at, network.groups[at].top)
-  }
 }
 
 // Raising one group
@@ -192,13 +148,6 @@ proof fn raise_settles(
   }
 
   claim is_settled(group, after, rates, spare)
-
-  last = before.at_level.size - 1
-  prove every level in 0..last {
-    is_lowest(before.at_level, level) == is_lowest(after.at_level, level)
-  }
-
-  prove if before.limit is none and grant.full_link is not none { is_lowest(after.at_level, last) }
 }
 
 proof fn raise_adds_traffic(rates: [Kbps], before: Placement, after: Placement, grant: Grant) {
@@ -262,8 +211,6 @@ proof fn nobody_is_admitted(network: Network, placements: [Placement]) {
   }
 
   claim is_consistent(network, placements, network.capacities)
-
-  prove every at in 0..placements.size { traffic(network.rates, placements[at].at_level) == 0 }
 }
 
 proof fn admission_is_full(network: Network, placements: [Placement], spare: [Kbps]) {
@@ -294,8 +241,4 @@ spec fn keeps_admission(admitted: [Placement], placements: [Placement]) -> Bool 
 proof fn admission_stands(network: Network, admitted: [Placement], placements: [Placement]) {
   require has_admitted_first(network, admitted), keeps_admission(admitted, placements)
   claim has_admitted_first(network, placements)
-
-  prove every link in 0..network.capacities.size {
-    base_load(network, placements, link) == base_load(network, admitted, link)
-  }
 }
