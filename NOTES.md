@@ -6,6 +6,8 @@
   the rest go on. A group can therefore have several ceilings, each with a number of viewers.
 - **Do plan weights count for admission?** We assume not, since a watchable picture for everyone
   comes before premium upgrades. Groups behind a full link lose the same share of their viewers.
+- **May anyone be upgraded while others are refused?** Yes, but only with capacity that could admit
+  nobody: on other links, or in scraps below the minimum rate. Otherwise rule 3 would break.
 - **What does a weight buy?** We assume data rate for each viewer: weight 2 reaches 4,000 kbps in
   the same turn as weight 1 reaches 2,000. It could also have meant twice as many steps.
 - **Does each viewer have a stream of their own on every link?** We assume so. A link that carries
@@ -20,3 +22,11 @@
 5. The link that's named as limiting a group is on its route, and really has no room for the next
    step of its worst-off viewers. If none is named, the whole group has the best that it can play.
 6. Upgrades go in weighted turns, and groups whose turns tie share what's left in proportion.
+
+## Other rules
+- If several links on a route have no room for the same viewer, the first that the group lists is
+  named. A link that only fills up afterward isn't.
+- A group that crosses no links gets the best that it can play. A link of capacity 0 admits nobody.
+- In a turn, every group gets its first place before any gets a second, which favors tiny groups.
+- Names are compared exactly, so "Edge" and "edge" differ. Things of different kinds may share one.
+- The command rejects a field that it doesn't know, so that a misspelled limit isn't ignored.
