@@ -1,16 +1,19 @@
 #!/usr/bin/env python3
 """Runs the built program on very large events, and checks the rules on what it prints."""
+import heapq
 import json
+import math
 import os
 import random
 import subprocess
 import time
 
 RATES = [300, 800, 1500, 2500, 5000, 6000, 15000]
+STEPS = [kbps - below for below, kbps in zip([0] + RATES, RATES)]
 GROUPS = 100_000
 
 
-def event(seed, edge_count, plan_count, most_viewers, core_kbps_each):
+def event(seed, edge_count, plan_count, sizes, core_kbps_each):
     """Each group crosses the core, a region and an edge. Some edges can't admit everyone."""
     rng = random.Random(seed)
     groups, audience = [], {}
@@ -18,7 +21,7 @@ def event(seed, edge_count, plan_count, most_viewers, core_kbps_each):
         edge = rng.randrange(edge_count)
         group = {
             "name": f"group-{number}",
-            "viewers": rng.randint(1, most_viewers),
+            "viewers": rng.randint(*sizes),
             "links": ["core", f"region-{edge % 50}", f"edge-{edge}"],
             "plan": f"plan-{rng.randrange(plan_count)}",
             "device_limit": f"q{rng.choice(RATES[2:])}",
@@ -69,14 +72,81 @@ def check_rules(scenario, allocation):
             assert share["limited_by"] is None, share
 
 
+def fraction(above, below):
+    """Sorts as the exact fraction does, since two that differ do so by more than 1 in 2^126."""
+    return (above << 128) // below
+
+
+def check_turns(scenario, allocation):
+    """Checks who went first: each viewer who was held back found a link full of earlier moves.
+
+    A move is one viewer going up one step. Its place in the queue is (turn, share served, group).
+    Only one allocation that's within capacity passes this, so it's as strict as a model would be.
+    """
+    weights = {plan["name"]: plan["weight"] for plan in scenario["plans"]}
+    made = {link["name"]: [] for link in scenario["links"]}
+    held_back = []
+    for at, (group, share) in enumerate(zip(scenario["groups"], allocation["groups"])):
+        at_rate = {ceiling["kbps"]: ceiling["viewers"] for ceiling in share["ceilings"]}
+        waiting, served = group["viewers"], group["viewers"] - share["refused"]
+        for kbps, step in zip(RATES, STEPS):
+            if waiting == 0 or kbps > int(group["device_limit"][1:]):
+                break
+
+            turn = 0 if kbps == RATES[0] else fraction(kbps, weights[group["plan"]])
+            if served < waiting:
+                is_worst_off = waiting == group["viewers"]
+                place = (turn, fraction(served, waiting), at)
+                held_back.append((place, step, group, share if is_worst_off else None))
+            if served > 0:
+                last = (-turn, -fraction(served - 1, waiting), -at, served - 1, waiting, step)
+                for link in group["links"]:
+                    made[link].append(last)
+
+            waiting, served = served, served - at_rate.get(kbps, 0)
+
+    room_until = {
+        link["name"]: last_room(made[link["name"]], link["spare_kbps"])
+        for link in allocation["links"]
+    }
+    assert len(held_back) > GROUPS // 2, "the event isn't congested enough to test who goes first"
+    for place, step, group, share in held_back:
+        full = [link for link in group["links"] if room_until[link][step] < place]
+        assert full, f"{group} lost a step of {step} kbps to a viewer who came later"
+        assert share is None or share["limited_by"] == full[0], (share, full)
+
+
+def last_room(moves, spare):
+    """For each size of step, the place of the move that left a link with no room for it.
+
+    It takes moves back, latest first. `moves` has each group's last one, with its place negated.
+    """
+    heapq.heapify(moves)
+    places, place = {}, (math.inf,)
+    for step in sorted(STEPS):
+        while spare < step and moves:
+            turn, share, at, viewer, waiting, cost = heapq.heappop(moves)
+            place, spare = (-turn, -share, -at), spare + cost
+            if viewer > 0:
+                before = (turn, -fraction(viewer - 1, waiting), at, viewer - 1, waiting, cost)
+                heapq.heappush(moves, before)
+
+        places[step] = place if spare >= step else (-math.inf,)
+
+    return places
+
+
 def run(title, scenario):
     text = json.dumps(scenario).encode()
     start = time.monotonic()
     printed = subprocess.check_output([os.environ["PROGRAM"], "--json"], input=text, timeout=120)
     print(f"{title}: {time.monotonic() - start:.1f} s")
-    check_rules(scenario, json.loads(printed))
+    allocation = json.loads(printed)
+    check_rules(scenario, allocation)
+    check_turns(scenario, allocation)
 
 
-run("100 million viewers", event(1, 10_000, 3, 2000, 2500))
-run("a plan for nearly every group", event(2, 10_000, GROUPS, 2000, 2500))
-run("huge groups, most with an edge to themselves", event(3, GROUPS, 1, 10**10, 280))
+run("100 million viewers", event(1, 10_000, 3, (1, 2000), 2500))
+run("a plan for nearly every group", event(2, 10_000, GROUPS, (1, 2000), 2500))
+run("huge groups, most with an edge to themselves", event(3, GROUPS, 1, (1, 10**10), 280))
+run("groups of nearly one size", event(4, 10_000, 3, (10**10, 10**10 + 5), 1500))
