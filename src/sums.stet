@@ -1,0 +1,19 @@
+// Facts about sums that the proofs of more than one module need. None of this runs.
+
+// If values are 0 except at some distinct positions, those positions have the whole sum.
+pub proof fn sum_at_positions(values: [Int], positions: [Size]) {
+  require every j in 0..positions.size {
+    positions[j] < values.size and every i in 0..j { positions[i] != positions[j] }
+  }
+
+  require every at in 0..values.size { values[at] == 0 or positions.any(each => each == at) }
+  decreases positions.size
+  claim values.sum() == range_list(0, positions.size).sum(i => values[positions[i]])
+
+  if positions.size > 0 {
+    last = positions.size - 1
+    rest = values.with_item_at(positions[last], 0)
+    sum_at_positions(rest, positions[..last])
+    sum_same(range_list(0, last), i => rest[positions[..last][i]], i => values[positions[i]])
+  }
+}
