@@ -1,10 +1,15 @@
 // Raises groups of viewers up the ladder of qualities. Everything here goes by position, not name.
 //
 // Level 0 is for viewers who aren't admitted, level 1 is the minimum quality, and so on upward.
-import ./links { Grant, Links, Request, charge, charges, crosses, is_route }
+import ./links {
+  Grant, Links, Request, charge, charges, crosses, is_ahead, is_fair, is_justified, is_route,
+  served_after, taken_after,
+}
+import ./sums { sum_at_positions }
+import ./turns { Move, has_earlier_turn, is_due_before, made_after }
 import ./units { Kbps, Viewers, Weight }
 
-part proofs/ladder
+part proofs/ladder, proofs/turns
 
 // `top` is the highest level that the group's devices can play.
 pub data Audience { viewers: Viewers, route: List<Size>, weight: Weight, top: Size }
@@ -100,6 +105,99 @@ pub spec fn is_lowest(at_level: [Viewers], level: Int) -> Bool {
     and every below in 0..level { at_level[below] == 0 }
 }
 
+// How many of a group's viewers are at this level or above.
+pub spec fn reached(at_level: [Viewers], level: Int) -> Int {
+  require level >= 0
+  claim result >= 0
+
+  if level < at_level.size { at_level[level..].sum() } else { 0 }
+}
+
+// The first move up to `level` that the group at `at` hasn't made.
+pub spec fn next_move(network: Network, at: Int, placement: Placement, level: Int) -> Move {
+  require 0 <= at < network.groups.size, 1 <= level < network.rates.size
+
+  Move {
+    kbps: if level == 1 { 0 } else { network.rates[level] },
+    weight: network.groups[at].weight,
+    waiting: reached(placement.at_level, level - 1),
+    served: reached(placement.at_level, level),
+    group: at,
+  }
+}
+
+// What a group streams because of its moves that were due after this one.
+pub spec fn traffic_after(network: Network, at: Int, placement: Placement, move: Move) -> Int {
+  opaque
+
+  require 0 <= at < network.groups.size
+
+  range_list(1, network.rates.size).sum(level => {
+    made_after(move, next_move(network, at, placement, level))
+      * (network.rates[level] - network.rates[level - 1])
+  })
+}
+
+// What a link carries because of the moves that were due after this one.
+pub spec fn load_after(network: Network, placements: [Placement], move: Move, link: Int) -> Int {
+  opaque
+
+  require placements.size == network.groups.size
+
+  range_list(0, placements.size).sum(at => {
+    if crosses(network.groups[at].route, link) {
+      traffic_after(network, at, placements[at], move)
+    } else {
+      0
+    }
+  })
+}
+
+// This link is on a group's route, and would have no room for its next move up to `level` even if
+// every move that was due later were taken back.
+pub spec fn was_full(
+  link: Size,
+  network: Network,
+  placements: [Placement],
+  spare: [Kbps],
+  at: Int,
+  level: Int,
+) -> Bool {
+  0 <= at < placements.size == network.groups.size
+    and 1 <= level < network.rates.size
+    and network.groups[at].route.has(link)
+    and link < spare.size
+    and spare[link]
+        + load_after(network, placements, next_move(network, at, placements[at], level), link)
+      < network.rates[level] - network.rates[level - 1]
+}
+
+// Viewers who were left just below `level` found a link full when their move was due. If they're
+// the group's worst off, that link is its limit.
+pub spec fn had_turn(
+  network: Network,
+  placements: [Placement],
+  spare: [Kbps],
+  at: Int,
+  level: Int,
+) -> Bool {
+  require 0 <= at < placements.size == network.groups.size,
+    1 <= level < placements[at].at_level.size
+
+  placements[at].at_level[level - 1] == 0 or any link in network.groups[at].route {
+    was_full(link, network, placements, spare, at, level)
+      and (placements[at].limit == link or not is_lowest(placements[at].at_level, level - 1))
+  }
+}
+
+pub spec fn has_kept_turns(network: Network, placements: [Placement], spare: [Kbps]) -> Bool {
+  placements.size == network.groups.size and every at in 0..placements.size {
+    every level in 1..placements[at].at_level.size {
+      had_turn(network, placements, spare, at, level)
+    }
+  }
+}
+
 pub fn climb(network: Network) -> Outcome {
   proved require is_valid(network)
   claim is_consistent(network, result.placements, result.spare)
@@ -108,6 +206,7 @@ pub fn climb(network: Network) -> Outcome {
   }
 
   claim has_admitted_first(network, result.placements)
+  claim has_kept_turns(network, result.placements, result.spare)
 
   var links = Links.new(network.capacities)
   var placements = network.groups.map(group => Placement { at_level: [group.viewers] })
@@ -128,6 +227,8 @@ pub fn climb(network: Network) -> Outcome {
     // No upgrade changes who was refused.
     invariant keeps_admission(admitted, placements)
     invariant has_taken(steps, start, placements)
+    invariant is_between_turns(network, steps, start)
+    invariant has_kept_turns(network, placements, links.spare)
 
     var end = start + 1
     while end < steps.size and not is_earlier(network, steps[start], steps[end]) {
@@ -137,6 +238,7 @@ pub fn climb(network: Network) -> Outcome {
     }
 
     proof tie_is_a_turn(network, steps, start, end, placements)
+    proof tie_is_next(network, steps, start, end, placements, links.spare)
     take_turn(network, steps[start..end], edit links, edit placements)
     start = end
   }
@@ -182,19 +284,22 @@ fn is_earlier(network: Network, a: Step, b: Step) -> Bool {
 
 fn upgrades_in_order(network: Network) -> List<Step> {
   proved require is_valid(network)
-  claim is_schedule(network, result)
+  claim is_schedule(network, result), has_ties_in_order(network, result)
 
   var steps = List<Step>()
   for group, audience in network.groups {
     for level in 2..audience.top + 1 {
       invariant lists_upgrades_before(network, steps, group, level)
+      invariant are_in_group_order(steps)
 
       steps.push(Step { group, level })
     }
   }
 
   proof turn_order_is_valid(network, steps)
+  spec listed = steps
   steps.sort_with((a, b) => is_earlier(network, a, b))
+  proof ties_stay_in_order(network, listed, steps)
   steps
 }
 
@@ -204,9 +309,11 @@ fn upgrades_in_order(network: Network) -> List<Step> {
 // a higher step may cost less than this one, and so fit in what's left.
 fn take_turn(network: Network, steps: [Step], edit links: Links, edit placements: [Placement]) {
   proved require is_valid(network), is_consistent(network, placements, links.spare)
-  proved require is_turn(network, steps, placements)
+  proved require is_turn(network, steps, placements), is_next_turn(network, steps, placements)
+  proved require has_kept_turns(network, placements, links.spare)
   claim is_consistent(network, placements, links.spare)
   claim has_advanced(steps, old placements, placements)
+  claim has_kept_turns(network, placements, links.spare)
 
   requests = steps.map(step => Request {
     route: network.groups[step.group].route,
@@ -218,6 +325,10 @@ fn take_turn(network: Network, steps: [Step], edit links: Links, edit placements
   proof stay_settled(network, placements, old links.spare, links.spare)
   for at, grant in grants {
     invariant has_advanced(steps[..at], old placements, placements)
+    invariant every i in 0..at {
+      is_raised((old placements)[steps[i].group], placements[steps[i].group], grants[i])
+    }
+
     invariant every group in 0..placements.size {
       is_settled(network.groups[group], placements[group], network.rates, links.spare)
     }
@@ -251,6 +362,17 @@ fn take_turn(network: Network, steps: [Step], edit links: Links, edit placements
         == charges(requests, grants, at, link) + charge(requests[at], grant.viewers, link)
     }
   }
+
+  proof turn_keeps_turns(Turn {
+    network,
+    steps,
+    requests,
+    grants,
+    before: old placements,
+    after: placements,
+    spare_before: old links.spare,
+    spare: links.spare,
+  })
 }
 
 // Moves the viewers that were granted from the last level to a new one.
