@@ -2,16 +2,18 @@
 import json { Json }
 import ./ladder {
   Audience, Network, Outcome, Placement, base_load, blocks, climb, has_admitted_first,
-  is_consistent, is_ladder, is_lowest, is_settled, is_valid, load, traffic,
+  is_consistent, is_ladder, is_lowest, is_settled, is_valid, load, traffic, had_turn,
+  has_kept_turns, load_after, next_move, reached, traffic_after, was_full,
 }
 import ./links { crosses }
-import ./rules
+import ./rules { rises }
 import ./scenario {
   Group, Link, Quality, Scenario, are_rates_of, describes, is_well_formed, stands_for,
 }
+import ./turns { made_after }
 import ./units { Kbps, Rate, Viewers }
 
-part proofs/allocation
+part proofs/allocation, proofs/fairness
 
 // So many viewers of a group may play this quality, and none better.
 pub data Ceiling { quality: Text, kbps: Rate, viewers: Viewers }
@@ -42,6 +44,7 @@ pub fn allocate(scenario: Scenario) -> Allocation {
   claim if succeeds { rules.leaves_no_step(scenario, result) }
   claim if succeeds { rules.places_every_viewer(scenario, result) }
   claim if succeeds { rules.names_true_limits(scenario, result) }
+  claim if succeeds { rules.keeps_turns(scenario, scenario.ladder(), result) }
 
   network = scenario.network()
   outcome = climb(network)
@@ -53,6 +56,7 @@ pub fn allocate(scenario: Scenario) -> Allocation {
   links = List.filled_by(scenario.links.size, at => load_of(scenario.links[at], outcome.spare[at]))
   allocation = Allocation { groups, links }
   proof rules_carry_over(scenario, ladder, network, outcome, allocation)
+  proof turns_carry_over(Answer { scenario, ladder, network, outcome, allocation })
   allocation
 }
 
@@ -69,11 +73,12 @@ fn share_of(group: Group, placement: Placement, ladder: [Quality], links: [Link]
 
 fn ceilings_of(at_level: [Viewers], ladder: [Quality]) -> List<Ceiling> {
   require 1 <= at_level.size <= ladder.size + 1
-  claim lists_levels(result, at_level, ladder)
+  claim lists_levels(result, at_level, ladder), counts_levels(result, at_level, ladder)
 
   var ceilings = List<Ceiling>()
   for level in 1..at_level.size {
     invariant lists_levels(ceilings, at_level[..level], ladder)
+    invariant counts_levels(ceilings, at_level[..level], ladder)
 
     quality = ladder[level - 1]
     viewers = at_level[level]

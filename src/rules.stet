@@ -1,7 +1,8 @@
 // The rules that `allocate` is proved to keep, in terms of only what it takes and what it returns.
 // None of this runs.
-import ./allocation { Allocation, LinkLoad, Share }
-import ./scenario { Group, Scenario, is_permitted }
+import ./allocation { Allocation, Ceiling, LinkLoad, Share }
+import ./scenario { Group, Quality, Scenario, is_permitted }
+import ./turns { Move, made_after }
 
 // The allocation has the scenario's groups and links, in order. The other rules take that as given.
 pub spec fn lines_up(scenario: Scenario, allocation: Allocation) -> Bool {
@@ -58,6 +59,17 @@ pub spec fn names_true_limits(scenario: Scenario, allocation: Allocation) -> Boo
   lines_up(scenario, allocation) and every at, group in scenario.groups {
     has_true_limit(scenario, group, allocation.groups[at], allocation.links)
   }
+}
+
+// Nobody loses a step to a viewer whose move was due later, in the order that turns.stet gives.
+// `ladder` is the scenario's qualities, from the minimum up.
+pub spec fn keeps_turns(scenario: Scenario, ladder: [Quality], allocation: Allocation) -> Bool {
+  lines_up(scenario, allocation)
+    and is_permutation(ladder, scenario.qualities)
+    and rises(ladder)
+    and every at in 0..scenario.groups.size {
+      every rank in 0..ladder.size { had_turn(scenario, ladder, allocation, at, rank) }
+    }
 }
 
 pub spec fn kbps_on(link: Text, groups: [Group], shares: [Share]) -> Int {
@@ -129,4 +141,110 @@ pub spec fn has_true_limit(
 // The rate of a group's worst-off viewers.
 pub spec fn lowest_rate(share: Share) -> Int {
   if share.refused > 0 or share.ceilings.is_empty() { 0 } else { share.ceilings[0].kbps }
+}
+
+pub spec fn rises(ladder: [Quality]) -> Bool {
+  every j in 0..ladder.size {
+    every i in 0..j { ladder[i].kbps < ladder[j].kbps }
+  }
+}
+
+// If viewers were left just below a quality that they could play, a link on their route has no room
+// for one more, even with every later move taken back. If they're the group's worst off, that link
+// is the one that's named.
+pub spec fn had_turn(
+  scenario: Scenario,
+  ladder: [Quality],
+  allocation: Allocation,
+  at: Int,
+  rank: Int,
+) -> Bool {
+  require 0 <= at < scenario.groups.size == allocation.groups.size, 0 <= rank < ladder.size
+
+  group = scenario.groups[at]
+  share = allocation.groups[at]
+  move = next_move(scenario, ladder, at, share, rank)
+  if move.served == move.waiting or not is_permitted(scenario, group, ladder[rank].kbps) {
+    return true
+  }
+
+  any link in allocation.links {
+    group.links.has(link.name)
+      and link.spare_kbps + kbps_after(move, link.name, scenario, ladder, allocation.groups)
+        < step_kbps(ladder, rank)
+      and (move.waiting < group.viewers or share.limited_by == link.name)
+  }
+}
+
+// The first move up to the quality at `rank` that the group at `at` didn't make.
+pub spec fn next_move(
+  scenario: Scenario,
+  ladder: [Quality],
+  at: Int,
+  share: Share,
+  rank: Int,
+) -> Move {
+  require 0 <= at < scenario.groups.size, 0 <= rank < ladder.size
+
+  group = scenario.groups[at]
+  Move {
+    kbps: if rank == 0 { 0 } else { ladder[rank].kbps },
+    weight: weight_of(scenario, group),
+    waiting: if rank == 0 {
+      group.viewers
+    } else {
+      viewers_from(share.ceilings, ladder[rank - 1].kbps)
+    },
+    served: viewers_from(share.ceilings, ladder[rank].kbps),
+    group: at,
+  }
+}
+
+// What a link carries because of the moves that were due after this one.
+pub spec fn kbps_after(
+  move: Move,
+  link: Text,
+  scenario: Scenario,
+  ladder: [Quality],
+  shares: [Share],
+) -> Int {
+  require shares.size == scenario.groups.size
+
+  range_list(0, shares.size).sum(at => {
+    if scenario.groups[at].links.has(link) {
+      streamed_after(move, scenario, ladder, at, shares[at])
+    } else {
+      0
+    }
+  })
+}
+
+pub spec fn streamed_after(
+  move: Move,
+  scenario: Scenario,
+  ladder: [Quality],
+  at: Int,
+  share: Share,
+) -> Int {
+  require 0 <= at < scenario.groups.size
+
+  range_list(0, ladder.size).sum(
+    rank => made_after(move, next_move(scenario, ladder, at, share, rank)) * step_kbps(ladder, rank)
+  )
+}
+
+// What one viewer's move up to the quality at `rank` adds to a link.
+pub spec fn step_kbps(ladder: [Quality], rank: Int) -> Int {
+  require 0 <= rank < ladder.size
+
+  ladder[rank].kbps - if rank == 0 { 0 } else { ladder[rank - 1].kbps }
+}
+
+// How many viewers have this rate or better.
+pub spec fn viewers_from(ceilings: [Ceiling], kbps: Int) -> Int {
+  ceilings.sum(ceiling => if ceiling.kbps >= kbps { ceiling.viewers } else { 0 })
+}
+
+pub spec fn weight_of(scenario: Scenario, group: Group) -> Int {
+  scenario.plans.first_where(plan => plan.name == group.plan)?.weight else 0
 }

@@ -16,12 +16,6 @@ spec fn is_ceiling_at(
     and ceiling.viewers > 0
 }
 
-spec fn rises(ladder: [Quality]) -> Bool {
-  every j in 0..ladder.size {
-    every i in 0..j { ladder[i].kbps < ladder[j].kbps }
-  }
-}
-
 // There's a ceiling for each level above 0 that has any viewers.
 spec fn lists_levels(ceilings: [Ceiling], at_level: [Viewers], ladder: [Quality]) -> Bool {
   1 <= at_level.size <= ladder.size + 1
@@ -40,6 +34,13 @@ spec fn lists_levels(ceilings: [Ceiling], at_level: [Viewers], ladder: [Quality]
     })
 }
 
+// The ceilings have as many viewers at each quality or better as the levels do.
+spec fn counts_levels(ceilings: [Ceiling], at_level: [Viewers], ladder: [Quality]) -> Bool {
+  not rises(ladder) or every rank in 0..ladder.size {
+    rules.viewers_from(ceilings, ladder[rank].kbps) == reached(at_level, rank + 1)
+  }
+}
+
 spec fn tells_of(
   share: Share,
   group: Group,
@@ -49,6 +50,7 @@ spec fn tells_of(
 ) -> Bool {
   share.name == group.name
     and lists_levels(share.ceilings, placement.at_level, ladder)
+    and counts_levels(share.ceilings, placement.at_level, ladder)
     and share.refused == placement.at_level[0]
     and match placement.limit {
       some(link) => link < links.size and share.limited_by == links[link].name
