@@ -8,12 +8,12 @@ import ./ladder {
 import ./links { crosses }
 import ./rules { rises }
 import ./scenario {
-  Group, Link, Quality, Scenario, are_rates_of, describes, is_well_formed, stands_for,
+  Group, Link, Quality, Scenario, are_rates_of, describes, is_permitted, is_well_formed, stands_for,
 }
-import ./turns { made_after }
+import ./turns { is_due_before, made_after }
 import ./units { Kbps, Rate, Viewers }
 
-part proofs/allocation, proofs/fairness
+part proofs/allocation, proofs/fairness, proofs/harm
 
 // So many viewers of a group may play this quality, and none better.
 pub data Ceiling { quality: Text, kbps: Rate, viewers: Viewers }
@@ -45,6 +45,9 @@ pub fn allocate(scenario: Scenario) -> Allocation {
   claim if succeeds { rules.places_every_viewer(scenario, result) }
   claim if succeeds { rules.names_true_limits(scenario, result) }
   claim if succeeds { rules.keeps_turns(scenario, scenario.ladder(), result) }
+  claim if succeeds { rules.honors_plans(scenario, result) }
+  claim if succeeds { rules.refuses_evenly(scenario, result) }
+  claim if succeeds { rules.treats_like_groups_alike(scenario, result) }
 
   network = scenario.network()
   outcome = climb(network)
@@ -57,6 +60,7 @@ pub fn allocate(scenario: Scenario) -> Allocation {
   allocation = Allocation { groups, links }
   proof rules_carry_over(scenario, ladder, network, outcome, allocation)
   proof turns_carry_over(Answer { scenario, ladder, network, outcome, allocation })
+  proof turns_do_no_harm(scenario, ladder, allocation)
   allocation
 }
 

@@ -51,6 +51,21 @@ test "no groups, a group with no viewers, and a group with no links" {
     == [Share { name: "town", refused: 0, ceilings: [at_quality(high, 10)], limited_by: none }]
 }
 
+test "two like groups of a million are refused alike, and upgraded alike" {
+  north = Group { ..town, name: "north", viewers: 1_000_000 }
+  south = Group { ..north, name: "south" }
+  expect allocate(on_one_link(493_827_200, [north, south])).groups.map(share => share.ceilings)
+    == [[at_quality(low, 617_284)], [at_quality(low, 617_284)]]
+
+  // There's room to upgrade an odd number, and the last place goes to the group that's listed
+  // first.
+  expect allocate(on_one_link(1_540_740_200, [north, south])).groups.map(share => share.ceilings)
+    == [
+      [at_quality(low, 382_716), at_quality(high, 617_284)],
+      [at_quality(low, 382_717), at_quality(high, 617_283)],
+    ]
+}
+
 // The model follows each viewer, and shares no code with the library. It lists every move that a
 // viewer might make, puts them in order, and makes each one that fits.
 data Move { turn: F64, share: F64, group: Int, viewer: Int, quality: Int }

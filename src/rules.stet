@@ -72,6 +72,49 @@ pub spec fn keeps_turns(scenario: Scenario, ladder: [Quality], allocation: Alloc
     }
 }
 
+// The next three rules say what must never happen between two groups, without mentioning turns.
+
+// No admitted viewer is kept from a quality that a lighter plan gets across the same links.
+pub spec fn honors_plans(scenario: Scenario, allocation: Allocation) -> Bool {
+  lines_up(scenario, allocation) and every a, heavy in scenario.groups {
+    every b, light in scenario.groups {
+      if crosses_all(light, heavy.links)
+          and weight_of(scenario, light) < weight_of(scenario, heavy) {
+        is_not_outdone(scenario, heavy, allocation.groups[a], allocation.groups[b])
+      }
+    }
+  }
+}
+
+// If a group has viewers refused, no group that crosses the same links has a larger share admitted,
+// by more than one viewer. That's so whatever their plans, and wherever they're listed.
+pub spec fn refuses_evenly(scenario: Scenario, allocation: Allocation) -> Bool {
+  lines_up(scenario, allocation) and every a, group in scenario.groups {
+    every b, other in scenario.groups {
+      if allocation.groups[a].refused > 0 and crosses_all(other, group.links) {
+        (admitted(allocation.groups[b]) - 1) * group.viewers
+          <= admitted(allocation.groups[a]) * other.viewers
+      }
+    }
+  }
+}
+
+// Of two like groups, the earlier has as many viewers at each quality or better, or just one more.
+pub spec fn treats_like_groups_alike(scenario: Scenario, allocation: Allocation) -> Bool {
+  lines_up(scenario, allocation) and every b in 0..scenario.groups.size {
+    every a in 0..b {
+      if are_alike(scenario, scenario.groups[a], scenario.groups[b]) {
+        every quality in scenario.qualities {
+          0
+            <= viewers_from(allocation.groups[a].ceilings, quality.kbps)
+              - viewers_from(allocation.groups[b].ceilings, quality.kbps)
+            <= 1
+        }
+      }
+    }
+  }
+}
+
 pub spec fn kbps_on(link: Text, groups: [Group], shares: [Share]) -> Int {
   require shares.size == groups.size
 
@@ -247,4 +290,24 @@ pub spec fn viewers_from(ceilings: [Ceiling], kbps: Int) -> Int {
 
 pub spec fn weight_of(scenario: Scenario, group: Group) -> Int {
   scenario.plans.first_where(plan => plan.name == group.plan)?.weight else 0
+}
+
+pub spec fn crosses_all(group: Group, links: [Text]) -> Bool {
+  every link in links { group.links.has(link) }
+}
+
+// Each admitted viewer has the best that they can play, or as much as anyone in the other group.
+pub spec fn is_not_outdone(scenario: Scenario, group: Group, share: Share, other: Share) -> Bool {
+  every ceiling in share.ceilings {
+    is_best(scenario, group, ceiling.kbps)
+      or every theirs in other.ceilings { theirs.kbps <= ceiling.kbps }
+  }
+}
+
+pub spec fn are_alike(scenario: Scenario, a: Group, b: Group) -> Bool {
+  a.viewers == b.viewers
+    and weight_of(scenario, a) == weight_of(scenario, b)
+    and a.device_limit == b.device_limit
+    and crosses_all(a, b.links)
+    and crosses_all(b, a.links)
 }
