@@ -85,6 +85,36 @@ test "a number that's out of range, or an unknown field, is rejected with 1" wit
   })
 }
 
+// If either were accepted, a group could silently escape its links or its device limit.
+test "a missing route, or a field that's given twice, is rejected with 1" with scenarios {
+  with_tool(() => {
+    expect_rejected(`"links": ["core"], `, "", `"groups[0].links": is needed`)
+    expect_rejected(`["core"]`, "null", `"groups[0].links": is null`)
+    expect_rejected(`["core"]`, `["core"], "links": []`, `"groups[0].links": appears twice`)
+    expect_rejected(
+      "3,",
+      `3, "device_limit": "sd", "device_limit": null,`,
+      `"groups[0].device_limit": appears twice`,
+    )
+  })
+}
+
+test "the largest numbers are read and printed exactly" with scenarios {
+  most = "9223372036854775807"
+  input = tiny.replace("3,", "{most},").replace("25", most)
+  with_tool(() => {
+    as_json = run_command("--json", input: input).stdout
+    expect as_json.contains(`"refused":8301034833169298227,`)
+    expect as_json.contains(`"viewers":922337203685477580}`)
+    expect as_json.contains(`"used_kbps":9223372036854775800,"spare_kbps":7}`)
+    as_tables = run_command("", input: input).stdout
+    expect as_tables.contains(
+      "8,301,034,833,169,298,227  core        922,337,203,685,477,580 at sd"
+    )
+    expect as_tables.contains("core  9,223,372,036,854,775,800           7")
+  })
+}
+
 test "a name can't send control characters to the terminal" with scenarios {
   with_tool(() => {
     printed = run_command("", input: tiny.replace("far", `\u001b[2J`))
