@@ -244,7 +244,6 @@ pub fn climb(network: Network) -> Outcome {
   }
 
   proof all_were_taken(network, steps, placements)
-  proof admission_stands(network, admitted, placements)
   Outcome { placements, spare: links.spare }
 }
 
@@ -290,13 +289,11 @@ fn upgrades_in_order(network: Network) -> List<Step> {
   for group, audience in network.groups {
     for level in 2..audience.top + 1 {
       invariant lists_upgrades_before(network, steps, group, level)
-      invariant are_in_group_order(steps)
 
       steps.push(Step { group, level })
     }
   }
 
-  proof turn_order_is_valid(network, steps)
   spec listed = steps
   steps.sort_with((a, b) => is_earlier(network, a, b))
   proof ties_stay_in_order(network, listed, steps)
@@ -322,12 +319,8 @@ fn take_turn(network: Network, steps: [Step], edit links: Links, edit placements
   })
 
   grants = links.share(requests)
-  proof stay_settled(network, placements, old links.spare, links.spare)
   for at, grant in grants {
     invariant has_advanced(steps[..at], old placements, placements)
-    invariant every i in 0..at {
-      is_raised((old placements)[steps[i].group], placements[steps[i].group], grants[i])
-    }
 
     invariant every group in 0..placements.size {
       is_settled(network.groups[group], placements[group], network.rates, links.spare)

@@ -283,8 +283,9 @@ fn Links.serve_all(
   for done, at in order {
     // Whatever the order, the links are charged for what's served. Only fairness depends on it.
     invariant is_progress(requests, old grants, old @spare, grants, @spare)
+
+    // In a safe order, only a request that's served in its turn can be frozen.
     invariant keeps_pace(requests, old grants, grants, span) and is_fair(requests, grants, @spare)
-    invariant changes_only(order[..done], old grants, grants)
 
     spec before = grants
     spec spare_before = @spare

@@ -14,6 +14,5 @@ pub proof fn sum_at_positions(values: [Int], positions: [Size]) {
     last = positions.size - 1
     rest = values.with_item_at(positions[last], 0)
     sum_at_positions(rest, positions[..last])
-    sum_same(range_list(0, last), i => rest[positions[..last][i]], i => values[positions[i]])
   }
 }

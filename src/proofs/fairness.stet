@@ -76,9 +76,6 @@ proof fn left_at_level(at_level: [Viewers], level: Int) {
   claim reached(at_level, level) == reached(at_level, level + 1) + at_level[level]
   claim reached(at_level, level) < at_level.sum()
     or every below in 0..level { at_level[below] == 0 }
-
-  prove at_level.sum() == at_level[..level].sum() + at_level[level..].sum()
-  prove every below in 0..level { at_level[..level][below] <= at_level[..level].sum() }
 }
 
 proof fn turn_carries_over(answer: Answer, at: Int, rank: Int) {

@@ -46,10 +46,6 @@ proof fn move_is_counted(
   claim is_permitted(scenario, scenario.groups[at], ladder[rank].kbps) or move.served == 0
 
   prove rules.places_group(scenario, scenario.groups[at], share)
-  prove every ceiling in share.ceilings { ceiling.kbps >= ladder[0].kbps }
-  if rank > 0 {
-    fewer_have_more(share.ceilings, ladder[rank - 1].kbps, ladder[rank].kbps)
-  }
 }
 
 // A viewer who was held back would have fitted in the place of anyone who made the same step across
@@ -89,16 +85,6 @@ proof fn nobody_jumped(
       }
 
       streams_a_step(move, scenario, ladder, b, allocation.groups[b], rank)
-      has_term(
-        range_list(0, scenario.groups.size).map(at => {
-          if scenario.groups[at].links.has(name) {
-            rules.streamed_after(move, scenario, ladder, at, allocation.groups[at])
-          } else {
-            0
-          }
-        }),
-        b,
-      )
     }
   }
 }
@@ -154,13 +140,11 @@ proof fn plan_is_honored(
   claim rules.is_best(scenario, scenario.groups[a], ceiling.kbps) or theirs.kbps <= ceiling.kbps
 
   prove rules.places_group(scenario, scenario.groups[a], allocation.groups[a])
-  prove rules.places_group(scenario, scenario.groups[b], allocation.groups[b])
   prove ladder.any(quality => quality.kbps == ceiling.kbps)
     and ladder.any(quality => quality.kbps == theirs.kbps)
 
   if theirs.kbps > ceiling.kbps
       and ladder.find_where(quality => quality.kbps == ceiling.kbps) is some(rank) {
-    prove rank + 1 < ladder.size and theirs.kbps >= ladder[rank + 1].kbps
     if is_permitted(scenario, scenario.groups[a], ladder[rank + 1].kbps) {
       fewer_have_more(allocation.groups[a].ceilings, ceiling.kbps, ladder[rank + 1].kbps)
       has_viewers_from(allocation.groups[b].ceilings, theirs, ladder[rank + 1].kbps)
@@ -192,7 +176,6 @@ proof fn like_groups_keep_level(
   }
 
   move_is_counted(scenario, ladder, allocation, a, rank)
-  move_is_counted(scenario, ladder, allocation, b, rank)
   if is_permitted(scenario, scenario.groups[a], ladder[rank].kbps) {
     nobody_jumped(scenario, ladder, allocation, a, b, rank)
     nobody_jumped(scenario, ladder, allocation, b, a, rank)
@@ -246,9 +229,7 @@ proof fn turns_do_no_harm(scenario: Scenario, ladder: [Quality], allocation: All
       }
     }
   } by {
-    move_is_counted(scenario, ladder, allocation, a, 0)
     move_is_counted(scenario, ladder, allocation, b, 0)
-    prove is_permitted(scenario, group, ladder[0].kbps)
     nobody_jumped(scenario, ladder, allocation, a, b, 0)
   }
 

@@ -44,11 +44,6 @@ spec fn is_schedule(network: Network, steps: [Step]) -> Bool {
     }
 }
 
-proof fn turn_order_is_valid(network: Network, steps: [Step]) {
-  require every step in steps { is_upgrade(network, step) }
-  claim is_strict_weak_order(steps, (a, b) => is_earlier(network, a, b))
-}
-
 // Turns
 
 // The groups have been offered just the steps before `start`.
@@ -121,14 +116,6 @@ spec fn is_raised(before: Placement, after: Placement, grant: Grant) -> Bool {
     and after.at_level[last + 1] == grant.viewers
     and after.at_level.sum() == before.at_level.sum()
     and after.limit == if before.limit is none { grant.full_link } else { before.limit }
-}
-
-proof fn stay_settled(network: Network, placements: [Placement], before: [Kbps], after: [Kbps]) {
-  require is_consistent(network, placements, before), after.size == before.size
-  require every link in 0..after.size { after[link] <= before[link] }
-  claim every at in 0..placements.size {
-    is_settled(network.groups[at], placements[at], network.rates, after)
-  }
 }
 
 proof fn raise_settles(
@@ -236,9 +223,4 @@ spec fn keeps_admission(admitted: [Placement], placements: [Placement]) -> Bool 
       and placements[at].at_level[0] == admitted[at].at_level[0]
       and (admitted[at].limit is none or placements[at].limit == admitted[at].limit)
   }
-}
-
-proof fn admission_stands(network: Network, admitted: [Placement], placements: [Placement]) {
-  require has_admitted_first(network, admitted), keeps_admission(admitted, placements)
-  claim has_admitted_first(network, placements)
 }

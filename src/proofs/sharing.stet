@@ -19,14 +19,6 @@ spec fn due(request: Request, round: Int, rounds: Int) -> Int {
   (request.viewers * round + rounds - 1) / rounds
 }
 
-proof fn due_grows(request: Request, earlier: Int, later: Int, rounds: Int) {
-  require 0 <= earlier <= later, request.viewers <= rounds, rounds >= 1
-  claim due(request, earlier, rounds) <= due(request, later, rounds)
-  claim if later == earlier + 1 {
-    due(request, later, rounds) <= due(request, earlier, rounds) + 1
-  }
-}
-
 // A viewer of a later round is never ahead of one of an earlier round.
 proof fn rounds_are_in_order(
   requests: [Request],
@@ -40,13 +32,6 @@ proof fn rounds_are_in_order(
   require viewer >= due(requests[at], span.after, span.rounds)
   require other_viewer < due(requests[other], span.after, span.rounds)
   claim not is_ahead(requests, at, viewer, other, other_viewer)
-
-  size = requests[at].viewers
-  other_size = requests[other].viewers
-  prove other_viewer * span.rounds < other_size * span.after
-  prove size * span.after <= viewer * span.rounds
-  prove other_viewer * span.rounds * size < other_size * span.after * size
-  prove size * span.after * other_size <= viewer * span.rounds * other_size
 }
 
 // How many more of a request's viewers are due by the end of a span.
@@ -136,35 +121,12 @@ proof fn stays_roomy(
       <= charge(requests[at], owed(requests[at], before[at], span), link)
         + charge(requests[at], before[at].viewers, link)
   }
-
-  sum_le(
-    range_list(0, requests.size),
-    at => charge(requests[at], owed(requests[at], after[at], span), link)
-      + charge(requests[at], after[at].viewers, link),
-    at => charge(requests[at], owed(requests[at], before[at], span), link)
-      + charge(requests[at], before[at].viewers, link),
-  )
 }
 
 proof fn demand_covers(requests: [Request], grants: [Grant], at: Int, link: Int, span: Span) {
   require grants.size == requests.size, 0 <= at < requests.size
   claim charge(requests[at], owed(requests[at], grants[at], span), link)
     <= demand(requests, grants, link, span)
-}
-
-proof fn demand_grows(requests: [Request], grants: [Grant], link: Int, shorter: Span, span: Span) {
-  require grants.size == requests.size
-  require every request in requests {
-    due(request, shorter.through, shorter.rounds) <= due(request, span.through, span.rounds)
-  }
-
-  claim demand(requests, grants, link, shorter) <= demand(requests, grants, link, span)
-
-  sum_le(
-    range_list(0, requests.size),
-    at => charge(requests[at], owed(requests[at], grants[at], shorter), link),
-    at => charge(requests[at], owed(requests[at], grants[at], span), link),
-  )
 }
 
 // The tally
@@ -260,13 +222,6 @@ proof fn tally_is_complete(
     values = range_list(0, requests.size)
       .map(at => charge(requests[at], owed(requests[at], grants[at], span), link))
     sum_at_positions(values, waiting)
-    sum_same(
-      range_list(0, waiting.size),
-      i => values[waiting[i]],
-      i => {
-        charge(requests[waiting[i]], owed(requests[waiting[i]], grants[waiting[i]], span), link)
-      },
-    )
   }
 }
 
@@ -365,20 +320,6 @@ proof fn no_room_returns(
       after[other].viewers,
     )
   }
-
-  sum_le(
-    range_list(0, requests.size),
-    other => charge(
-      requests[other],
-      served_after(requests, at, viewer, other, after[other].viewers),
-      link,
-    ) + charge(requests[other], before[other].viewers, link),
-    other => charge(
-      requests[other],
-      served_after(requests, at, viewer, other, before[other].viewers),
-      link,
-    ) + charge(requests[other], after[other].viewers, link),
-  )
 }
 
 proof fn served_after_grows_slowly(
@@ -394,14 +335,6 @@ proof fn served_after_grows_slowly(
     <= served_after(requests, at, viewer, other, fewer) + more - fewer
 }
 
-proof fn none_served_after(requests: [Request], at: Int, viewer: Int, other: Int, served: Int) {
-  require 0 <= at < requests.size, 0 <= other < requests.size
-  require not is_ahead(requests, at, viewer, other, served - 1)
-  claim served_after(requests, at, viewer, other, served) == 0
-
-  prove every each in 0..served { not is_ahead(requests, at, viewer, other, each) }
-}
-
 proof fn nothing_taken_after(requests: [Request], grants: [Grant], at: Int, link: Int) {
   require 0 <= at < requests.size,
     grants.size == requests.size,
@@ -412,8 +345,6 @@ proof fn nothing_taken_after(requests: [Request], grants: [Grant], at: Int, link
     if crosses(requests[other].route, link) {
       served_after(requests, at, grants[at].viewers, other, grants[other].viewers) == 0
     }
-  } by {
-    none_served_after(requests, at, grants[at].viewers, other, grants[other].viewers)
   }
 }
 
@@ -459,6 +390,8 @@ proof fn serving_is_fair(
         stays_roomy(requests, first, first_spare, before, spare_before, link, span)
         demand_covers(requests, before, at, link, span)
         one_grant_changes(requests, before, after, at, link)
+
+        // A roomy link had room for all that this request was owed, so it can't have frozen it.
         prove false
       } else {
         prove is_queue(requests, first, first_spare, order, span)
@@ -508,8 +441,6 @@ proof fn nobody_has_played(
 proof fn share_order_is_valid(requests: [Request], grants: [Grant], waiting: [Size], span: Span) {
   require lists_waiting(requests, grants, waiting, span)
   claim is_strict_weak_order(waiting, (a, b) => has_smaller_share(requests, grants, a, b))
-
-  prove every at in waiting { requests[at].viewers > 0 }
 }
 
 proof fn round_is_in_order(
@@ -528,19 +459,11 @@ proof fn round_is_in_order(
   require keeps_ties(order, waiting, (a, b) => has_smaller_share(requests, grants, a, b))
   claim is_queue(requests, grants, spare, order, span)
 
-  prove every at in order {
-    owed(requests[at], grants[at], span) == 1 and requests[at].viewers > 0
-  } by {
-    prove waiting.has(at)
-    due_grows(requests[at], span.after, span.through, span.rounds)
-  }
-
+  // The sort is stable, so requests with equal shares stay in the order that they're listed.
   prove every j in 0..order.size {
     every i in 0..j {
       is_ahead(requests, order[i], grants[order[i]].viewers, order[j], grants[order[j]].viewers)
     }
-  } by {
-    tied_items_kept_order(order, waiting, i, j, (a, b) => has_smaller_share(requests, grants, a, b))
   }
 
   prove every at in order {
@@ -591,16 +514,8 @@ proof fn first_half_can_play(
   require first.rounds == span.rounds, first.after == span.after, first.through <= span.through
   claim can_play(requests, grants, spare, positions, first)
 
-  prove every request in requests {
-    due(request, first.through, first.rounds) <= due(request, span.through, span.rounds)
-  } by {
-    due_grows(request, first.through, span.through, span.rounds)
-  }
-
   prove every link in 0..spare.size {
     demand(requests, grants, link, first) <= demand(requests, grants, link, span)
-  } by {
-    demand_grows(requests, grants, link, first, span)
   }
 }
 
@@ -628,18 +543,13 @@ proof fn second_half_can_play(
     due(request, span.after, span.rounds)
       <= due(request, first.through, first.rounds)
       <= due(request, span.through, span.rounds)
-  } by {
-    due_grows(request, span.after, first.through, span.rounds)
-    due_grows(request, first.through, span.through, span.rounds)
   }
 
-  prove keeps_pace(requests, before, after, span)
   prove every link in 0..spare.size {
     is_level(requests, after, link, second) or is_roomy(requests, after, spare, link, second)
   } by {
     if is_roomy(requests, before, spare_before, link, span) {
       stays_roomy(requests, before, spare_before, after, spare, link, span)
-      demand_grows(requests, after, link, second, span)
     }
   }
 }

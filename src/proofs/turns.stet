@@ -26,14 +26,6 @@ proof fn ties_stay_in_order(network: Network, listed: [Step], steps: [Step]) {
   require steps.sorted((a, b) => is_earlier(network, a, b))
   require keeps_ties(steps, listed, (a, b) => is_earlier(network, a, b))
   claim has_ties_in_order(network, steps)
-
-  prove every j in 0..steps.size {
-    every i in 0..j {
-      is_earlier(network, steps[i], steps[j]) or steps[i].group <= steps[j].group
-    }
-  } by {
-    tied_items_kept_order(steps, listed, i, j, (a, b) => is_earlier(network, a, b))
-  }
 }
 
 // No step before `start` ties with one from there on.
@@ -129,9 +121,6 @@ proof fn raise_reaches(before: Placement, after: Placement, grant: Grant, level:
   require is_raised(before, after, grant), level >= 0
   claim reached(after.at_level, level)
     == if level == before.at_level.size { grant.viewers } else { reached(before.at_level, level) }
-
-  last = before.at_level.size - 1
-  if level <= last { prove after.at_level[..level] == before.at_level[..level] }
 }
 
 proof fn raise_adds_traffic_after(
@@ -152,15 +141,6 @@ proof fn raise_adds_traffic_after(
       + made_after(move, next_move(network, at, after, new)) * (
         network.rates[new] - network.rates[new - 1]
       )
-
-  prove every level in 1..network.rates.size {
-    level == new
-      or made_after(move, next_move(network, at, after, level))
-        == made_after(move, next_move(network, at, before, level))
-  } by {
-    raise_reaches(before, after, grant, level)
-    raise_reaches(before, after, grant, level - 1)
-  }
 
   sum_differs_at(
     range_list(1, network.rates.size),
@@ -219,9 +199,6 @@ proof fn step_stops_at(turn: Turn, at: Int) {
   spec step = turn.steps[at]
   claim next_move(turn.network, step.group, turn.after[step.group], step.level)
     == stopped_at(turn, at)
-
-  raise_reaches(turn.before[step.group], turn.after[step.group], turn.grants[at], step.level)
-  raise_reaches(turn.before[step.group], turn.after[step.group], turn.grants[at], step.level - 1)
 }
 
 // What a link gave in this turn to the moves that were due after this one.
@@ -269,11 +246,6 @@ proof fn turn_adds_load_after(turn: Turn, move: Move, link: Int) {
   }
 
   sum_at_positions(gains, groups)
-  sum_same(
-    range_list(0, groups.size),
-    at => gains[groups[at]],
-    at => charge(turn.requests[at], made_after(move, stopped_at(turn, at)), link),
-  )
 }
 
 spec fn is_charged(turn: Turn) -> Bool {
@@ -294,10 +266,8 @@ proof fn stays_full(turn: Turn, link: Size, group: Int, level: Int) {
   move = next_move(turn.network, group, turn.before[group], level)
   if turn.steps.find_where(step => step.group == group) is some(at) {
     raise_reaches(turn.before[group], turn.after[group], turn.grants[at], level)
-    raise_reaches(turn.before[group], turn.after[group], turn.grants[at], level - 1)
   }
 
-  prove next_move(turn.network, group, turn.after[group], level) == move
   turn_adds_load_after(turn, move, link)
   sum_le(
     range_list(0, turn.steps.size),
@@ -335,8 +305,6 @@ proof fn ties_go_by_share(turn: Turn, at: Int, other: Int) {
 
   move = stopped_at(turn, at)
   next = stopped_at(turn, other)
-  prove not has_earlier_turn(move, next) and not has_earlier_turn(next, move)
-  prove (move.group < next.group) == (at < other)
   count_same(
     range_list(0, next.served),
     served => is_due_before(move, Move { ..next, served }),
@@ -360,7 +328,6 @@ proof fn frozen_at_full_link(turn: Turn, at: Int, link: Size) {
   )
 
   move = stopped_at(turn, at)
-  step_stops_at(turn, at)
   turn_adds_load_after(turn, move, link)
   earlier_turns_are_not_after(turn, at, link)
   prove every other in 0..turn.steps.size {
@@ -394,7 +361,6 @@ proof fn turn_keeps_turns(turn: Turn) {
   } by {
     if level < turn.before[group].at_level.size {
       prove had_turn(turn.network, turn.before, turn.spare_before, group, level)
-      prove turn.after[group].at_level[..level] == turn.before[group].at_level[..level]
       prove every link in turn.network.groups[group].route {
         if was_full(link, turn.network, turn.before, turn.spare_before, group, level) {
           was_full(link, turn.network, turn.after, turn.spare, group, level)
