@@ -21,7 +21,10 @@
 4. Every viewer is either refused or given one ceiling, and never one above their device's limit.
 5. The link that's named as limiting a group is on its route, and really has no room for the next
    step of its worst-off viewers. If none is named, the whole group has the best that it can play.
-6. Upgrades go in weighted turns, and groups whose turns tie share what's left in proportion.
+6. Upgrades go in weighted turns, and groups whose turns tie share what's left in proportion. That's
+   exact to the viewer at every size: nobody loses a step to someone who was due after them.
+7. Across the same links, a lighter plan never gets a better picture than an admitted viewer of a
+   heavier one who could play it, refusals fall evenly, and like groups differ by one viewer at most.
 
 ## Other rules
 - If several links on a route have no room for the same viewer, the first that the group lists is

@@ -71,7 +71,7 @@ is repeated or unknown, or a group lists a link twice.
 ## What's proved, and what's tested
 
 These are proved of `allocate`, for every scenario. [src/rules.stet](src/rules.stet) has the exact
-statements. The proofs take Stet's standard library as correct.
+statements, and [src/turns.stet](src/turns.stet) has the order of the turns.
 
 - No link carries more than its capacity, and the used and spare figures are exact.
 - A viewer is refused only if a link on their route couldn't take one more even with everyone on it
@@ -80,12 +80,33 @@ statements. The proofs take Stet's standard library as correct.
 - Every viewer is either refused or has one ceiling, which is within their device's limit.
 - A group's limiting link is on its route, and has no room for its worst-off viewers to move up. A
   group has none just when all its viewers have the best that they can play.
+- Nobody loses their place to someone who was due later, in the order that the policy gives. A viewer
+  is left below a quality that they could play only if a link on their route would have no room for
+  their next step even with every later move taken back. The limiting link is such a link for the
+  group's worst-off viewers, and never one that only filled up afterward.
+- Where one group crosses all the links that another does:
+  - If it's on a lighter plan, none of its viewers has a better picture than an admitted viewer of
+    the other, unless that viewer already has the best that they can play.
+  - If the other has viewers refused, it gets no larger a share admitted, give or take one viewer.
+- Of two groups with the same size, links, weight and device limit, the one that's listed first has
+  as many viewers at each quality or better as the other, or one more.
 - It rejects just the scenarios that have one of the mistakes above. It always finishes, and can't
   panic, unless it runs out of memory or stack.
 
+The proofs start at the `Scenario` that `allocate` is given, and stop at the `Allocation` that it
+returns. They take Stet's standard library as correct, including its sorts. The range of each number,
+such as a weight being at least 1, is part of its type. The command checks it as it reads the JSON,
+and a caller in Stet who breaks it gets a compile error or a panic while building the `Scenario`.
+
 These are only tested:
 
-- Who goes first: the order of the weighted turns, the sharing within a turn, and which link is named
-  if several are full. They're compared with a model that follows each viewer, on random scenarios.
-- The command: reading JSON, which checks each number's range, and printing the answer.
-- Speed. A hundred million viewers, in 100,000 groups on 10,000 links, take under a second.
+- That the first link on the route is named, if several have no room for the same viewer.
+- Which `Mistake` is reported, and the names in it.
+- The command: reading JSON, printing the answer, and its exit codes.
+- Speed. A hundred million viewers, in 100,000 groups on 10,000 links, were measured at under a
+  second. The test prints the time, and only fails if an event takes two minutes.
+
+The tests also check who goes first without using the claims. They compare whole allocations with a
+model that follows each viewer, and one turn's sharing with exact models, for groups of up to about
+10^18 viewers. [test/large.py](test/large.py) checks every group that's held back in four events of
+100,000 groups, through the built command.
