@@ -21,3 +21,52 @@ stet add "$library" streaming/shares
 sed -n '/^```stet$/,/^```$/p' "$library/README.md" | grep -v '^```' > src/main.stet
 expect_output '7 at sd
 3 at hd'
+
+# A caller can name each type that goes in or comes out, tell the mistakes apart, and rest a claim
+# of their own on the library's.
+cat > src/main.stet <<'END'
+import streaming/shares {
+  Allocation, Ceiling, Group, Kbps, Kind, Link, LinkLoad, Mistake, Plan, Quality, Rate, Scenario,
+  Share, Viewers, Weight, allocate,
+}
+
+fn event(viewers: Viewers, kbps: Rate, weight: Weight, capacity_kbps: Kbps) -> Scenario {
+  Scenario {
+    qualities: [Quality { name: "sd", kbps }],
+    plans: [Plan { name: "basic", weight }],
+    links: [Link { name: "core", capacity_kbps }],
+    groups: [Group { name: "town", viewers, links: ["core"], plan: "basic" }],
+  }
+}
+
+fn allocate_safely(scenario: Scenario) -> Allocation {
+  claim if succeeds {
+    result.links.size == scenario.links.size
+      and every at, link in scenario.links { result.links[at].used_kbps <= link.capacity_kbps }
+  }
+
+  allocate(scenario)
+}
+
+fn missing_kind(mistake: Mistake) -> Kind? {
+  if mistake is :unknown_name(_, kind, _) { kind } else { none }
+}
+
+fn main() {
+  scenario = event(3, 10, 1, 25)
+  allocation = allocate_safely(scenario)
+  share: Share = allocation.groups[0]
+  ceiling: Ceiling = share.ceilings[0]
+  load: LinkLoad = allocation.links[0]
+  Console.print("{share.refused} refused, {ceiling.viewers} admitted, {load.spare_kbps} spare")
+  _ = allocate(Scenario { ..scenario, plans: [] }) catch mistake {
+    Console.print("{missing_kind(mistake)?.name else "-"}: {mistake}")
+  }
+}
+END
+
+expect_output "1 refused, 2 admitted, 5 spare
+plan: group 'town': there is no plan named 'basic'"
+
+# The library's proofs are made again in the caller's project, and have to hold there too.
+stet prove
