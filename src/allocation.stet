@@ -8,7 +8,8 @@ import ./ladder {
 import ./links { crosses }
 import ./rules { rises }
 import ./scenario {
-  Group, Link, Quality, Scenario, are_rates_of, describes, is_permitted, is_well_formed, stands_for,
+  Group, Link, Quality, Scenario, are_rates_of, describes, is_permitted, is_well_formed, network_of,
+  stands_for,
 }
 import ./turns { is_due_before, made_after }
 import ./units { Kbps, Rate, Viewers }
@@ -49,7 +50,7 @@ pub fn allocate(scenario: Scenario) -> Allocation {
   claim if succeeds { rules.refuses_evenly(scenario, result) }
   claim if succeeds { rules.treats_like_groups_alike(scenario, result) }
 
-  network = scenario.network()
+  network = network_of(scenario)
   outcome = climb(network)
   ladder = scenario.ladder()
   groups = List.filled_by(scenario.groups.size, at => {

@@ -101,38 +101,41 @@ pub fn Scenario.ladder(self) -> List<Quality> {
 }
 
 // The Network has the same links and groups as the scenario, in the same order.
-pub fn Scenario.network(self) -> Network {
-  claim succeeds == is_well_formed(self)
-  claim if succeeds { is_valid(result) and describes(result, self, @ladder()) }
+pub fn network_of(scenario: Scenario) -> Network {
+  claim succeeds == is_well_formed(scenario)
+  claim if succeeds {
+    is_valid(result) and describes(result, scenario, scenario.ladder())
+  }
 
-  ladder = @ladder()
+  ladder = scenario.ladder()
   rates = rates_by_level(ladder)
   qualities = positions(:quality, ladder.map(quality => quality.name))
-  plans = positions(:plan, @plans.map(plan => plan.name))
-  links = positions(:link, @links.map(link => link.name))
-  _ = positions(:group, @groups.map(group => group.name))
+  plans = positions(:plan, scenario.plans.map(plan => plan.name))
+  links = positions(:link, scenario.links.map(link => link.name))
+  _ = positions(:group, scenario.groups.map(group => group.name))
 
   var groups = List<Audience>()
-  for done, group in @groups {
-    invariant groups.size == done and every at in 0..done { refers_well(self, @groups[at]) }
+  for done, group in scenario.groups {
+    invariant groups.size == done
+      and every at in 0..done { refers_well(scenario, scenario.groups[at]) }
     invariant every at in 0..done {
-      stands_for(groups[at], @groups[at], self, ladder)
+      stands_for(groups[at], scenario.groups[at], scenario, ladder)
         and 1 <= groups[at].top <= ladder.size
-        and is_route(groups[at].route, @links.size)
+        and is_route(groups[at].route, scenario.links.size)
     }
 
     route = route_of(group, links)
-    weight = @plans[look_up(plans, :plan, group.plan, group)].weight
+    weight = scenario.plans[look_up(plans, :plan, group.plan, group)].weight
     top = match group.device_limit {
       some(name) => look_up(qualities, :quality, name, group) + 1
       none => ladder.size
     }
 
-    prove @qualities.has(ladder[top - 1])
+    prove scenario.qualities.has(ladder[top - 1])
     groups.push(Audience { viewers: group.viewers, route, weight, top })
   }
 
-  Network { rates, capacities: @links.map(link => link.capacity_kbps), groups }
+  Network { rates, capacities: scenario.links.map(link => link.capacity_kbps), groups }
 }
 
 fn rates_by_level(ladder: [Quality]) -> List<Kbps> {
