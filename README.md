@@ -6,9 +6,9 @@ weighted turns. It returns each group's quality ceilings, its refused viewers an
 
 ## The command
 
-Build it with `stet build`, which writes tmp/main. Then:
+Build it with `stet build src/shares/main.stet`, which writes tmp/shares. Then:
 
-    $ tmp/main examples/final.json
+    $ tmp/shares examples/final.json
     group        refused  limited by  ceilings
     city-tv            0  core        6,873 at 1080p, 1,127 at 4k
     city-web           0  core        10,308 at 720p, 1,692 at 1080p
@@ -36,11 +36,11 @@ and rates are in kilobits per second.
 
 ## The library
 
-From a module in src/:
+Add it to your own Stet project with `stet add DIR streaming/shares`, where DIR is this folder and
+the scope can be any that you like. [shares.stet](shares.stet) has all that you can use.
 
 ```stet
-import ./allocation { allocate }
-import ./scenario { Group, Link, Plan, Quality, Scenario }
+import streaming/shares { Group, Link, Plan, Quality, Scenario, allocate }
 
 fn main() {
   result = allocate(Scenario {

@@ -1,6 +1,6 @@
 // The rules that `allocate` is proved to keep, in terms of only what it takes and what it returns.
 // None of this runs.
-import ./allocation { Allocation, Ceiling, LinkLoad, Share }
+import ../shares { Allocation, Ceiling, LinkLoad, Share }
 import ./scenario { Group, Quality, Scenario, is_permitted }
 import ./turns { Move, made_after }
 

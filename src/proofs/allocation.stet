@@ -1,6 +1,6 @@
 // Carries what's proved of `climb`, by position and level, over to the names and rates of
 // rules.stet.
-part of allocation
+part of shares
 
 spec fn is_ceiling_at(
   ceiling: Ceiling,

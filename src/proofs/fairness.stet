@@ -1,5 +1,5 @@
 // Carries what's proved of the climb's turns over to the names and rates of rules.stet.
-part of allocation
+part of shares
 
 // A scenario and its allocation, in both forms.
 spec data Answer {

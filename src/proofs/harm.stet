@@ -1,5 +1,5 @@
 // The rules about two groups follow from the other rules, with no need to look at the code.
-part of allocation
+part of shares
 
 spec fn is_orderly(scenario: Scenario, ladder: [Quality], allocation: Allocation) -> Bool {
   is_well_formed(scenario)

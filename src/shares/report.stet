@@ -1,6 +1,6 @@
 // Writes an allocation as two tables for a person to read.
+import shares { Allocation, LinkLoad, Share }
 import unicode
-import ./allocation { Allocation, LinkLoad, Share }
 
 pub fn tables(allocation: Allocation) -> Text {
   "{group_table(allocation.groups)}\n{link_table(allocation.links)}"

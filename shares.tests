@@ -1,5 +1,4 @@
 import random
-import ./scenario { Plan }
 
 const low = Quality { name: "low", kbps: 400 }
 const high = Quality { name: "high", kbps: 1000 }

@@ -1,20 +1,37 @@
 // The library's entry point: `allocate` takes a Scenario and returns an Allocation.
+
+pub module
+
 import json { Json }
-import ./ladder {
+import ./src/ladder {
   Audience, Network, Outcome, Placement, base_load, blocks, climb, has_admitted_first,
   is_consistent, is_ladder, is_lowest, is_settled, is_valid, load, traffic, had_turn,
   has_kept_turns, load_after, next_move, reached, traffic_after, was_full,
 }
-import ./links { crosses }
-import ./rules { rises }
-import ./scenario {
-  Group, Link, Quality, Scenario, are_rates_of, describes, is_permitted, is_well_formed, network_of,
-  stands_for,
+import ./src/links { crosses }
+import ./src/rules { rises }
+import ./src/scenario {
+  are_rates_of, describes, is_permitted, is_well_formed, network_of, stands_for,
 }
-import ./turns { is_due_before, made_after }
-import ./units { Kbps, Rate, Viewers }
+import ./src/turns { is_due_before, made_after }
+import ./src/units
 
-part proofs/allocation, proofs/fairness, proofs/harm
+part src/proofs/allocation, src/proofs/fairness, src/proofs/harm
+
+// What a caller describes, and why it may be rejected.
+pub type Scenario = scenario.Scenario
+pub type Quality = scenario.Quality
+pub type Plan = scenario.Plan
+pub type Link = scenario.Link
+pub type Group = scenario.Group
+pub type Mistake = scenario.Mistake
+pub type Kind = scenario.Kind
+
+// The kinds of number, each with its range.
+pub type Viewers = units.Viewers
+pub type Kbps = units.Kbps
+pub type Rate = units.Rate
+pub type Weight = units.Weight
 
 // So many viewers of a group may play this quality, and none better.
 pub data Ceiling { quality: Text, kbps: Rate, viewers: Viewers }
@@ -36,7 +53,7 @@ Allocation is Json
 Share is Json { writes_null = true }
 
 // Shares the links among the groups. It fails with a `Mistake` if the scenario has one.
-pub fn allocate(scenario: Scenario) -> Allocation {
+pub fn allocate(scenario: Scenario) -> Allocation fails Mistake {
   claim terminates
   claim never panics except ["deep recursion"]  // `Links.play` recurses, at most 64 deep.
   claim succeeds == is_well_formed(scenario)

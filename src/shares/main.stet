@@ -4,10 +4,9 @@
 import cli
 import io
 import json
+import shares { Scenario, allocate }
 import system
-import ./allocation { allocate }
 import ./report
-import ./scenario { Scenario }
 
 // Shares congested links among groups of viewers, and prints each group's quality ceilings.
 data Options {

@@ -1,7 +1,7 @@
 // These tests run the real main on a simulated machine.
 import server/scenarios { CommandResult, run_command, start_command }
 
-const example: Str = embed "../examples/final.json"
+const example: Str = embed "../../examples/final.json"
 
 fn with_tool(scene: fn()) {
   scenarios.run(main, autostart: false, files: [("final.json", example)], scene)
