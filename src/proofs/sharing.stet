@@ -439,6 +439,8 @@ proof fn nobody_has_played(
 }
 
 proof fn share_order_is_valid(requests: [Request], grants: [Grant], waiting: [Size], span: Span) {
+  // Every real list is within this size, but a caller's project doesn't assume that of a lemma's.
+  require requests.size <= Size.max_items()
   require lists_waiting(requests, grants, waiting, span)
   claim is_strict_weak_order(waiting, (a, b) => has_smaller_share(requests, grants, a, b))
 }
