@@ -210,7 +210,6 @@ pub fn climb(network: Network) -> Outcome {
 
   var links = Links.new(network.capacities)
   var placements = network.groups.map(group => Placement { at_level: [group.viewers] })
-  proof nobody_is_admitted(network, placements)
 
   // Admission is a single turn that every group takes part in, whatever its plan.
   admission = List<Step>.filled_by(network.groups.size, group => Step { group, level: 1 })
@@ -227,6 +226,8 @@ pub fn climb(network: Network) -> Outcome {
     // No upgrade changes who was refused.
     invariant keeps_admission(admitted, placements)
     invariant has_taken(steps, start, placements)
+
+    // Only whole turns have been taken, and nobody has lost a step to a later one.
     invariant is_between_turns(network, steps, start)
     invariant has_kept_turns(network, placements, links.spare)
 

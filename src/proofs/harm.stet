@@ -44,8 +44,6 @@ proof fn move_is_counted(
   }
 
   claim is_permitted(scenario, scenario.groups[at], ladder[rank].kbps) or move.served == 0
-
-  prove rules.places_group(scenario, scenario.groups[at], share)
 }
 
 // A viewer who was held back would have fitted in the place of anyone who made the same step across

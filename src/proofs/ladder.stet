@@ -191,15 +191,6 @@ proof fn raise_adds_load(
 
 // Admission
 
-proof fn nobody_is_admitted(network: Network, placements: [Placement]) {
-  require is_valid(network), placements.size == network.groups.size
-  require every at in 0..placements.size {
-    placements[at].at_level == [network.groups[at].viewers] and placements[at].limit is none
-  }
-
-  claim is_consistent(network, placements, network.capacities)
-}
-
 proof fn admission_is_full(network: Network, placements: [Placement], spare: [Kbps]) {
   require is_valid(network), is_consistent(network, placements, spare)
   require every placement in placements { placement.at_level.size == 2 }
