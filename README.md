@@ -88,6 +88,7 @@ statements, and [src/turns.stet](src/turns.stet) has the order of the turns.
   - If it's on a lighter plan, none of its viewers has a better picture than an admitted viewer of
     the other, unless that viewer already has the best that they can play.
   - If the other has viewers refused, it gets no larger a share admitted, give or take one viewer.
+    That viewer is for each group, so many tiny groups can together take far more than their share.
 - Of two groups with the same size, links, weight and device limit, the one that's listed first has
   as many viewers at each quality or better as the other, or one more.
 - It rejects just the scenarios that have one of the mistakes above. It always finishes, and can't
@@ -102,6 +103,7 @@ These are only tested:
 
 - That the first link on the route is named, if several have no room for the same viewer.
 - Which `Mistake` is reported, and the names in it.
+- That another project can add the library and use it.
 - The command: reading JSON, printing the answer, and its exit codes.
 - Speed. A hundred million viewers, in 100,000 groups on 10,000 links, were measured at under a
   second. The test prints the time, and only fails if an event takes two minutes.

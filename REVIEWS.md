@@ -1,0 +1,46 @@
+# Reviews
+
+## 2027-01-09: independent review
+
+### Tried
+- 6,000 random scenarios through the command, against a separate model in exact fractions that
+  follows each viewer. They had many ties, and rates and weights near the largest. All agreed.
+- Five minutes of `stet test --for`, and four planted slips in what's only tested: the link that's
+  named, a `Mistake`'s kind, a table's columns and strict reading. The tests caught each slip.
+- Odd JSON (cut short at every byte, doubled, deeply nested, a byte-order mark, numbers of every
+  form), odd names, a folder, a link, a full disk, and closed input and output.
+- Sizes: 100,000 groups in chains and 12-link meshes took under a second, a million groups 1.3 s,
+  and 100,000 groups with 200 qualities 2.5 s.
+- What each of `allocate`'s claims permits. Together they leave it no choice, except which link to
+  name when several are full. No allocation was found that breaks SPEC.md.
+
+### Bugs
+1. **No other project could use the library. Fixed.** SPEC.md asks for a library, but `stet add` of
+   this folder failed, as did an import by path. Once it could be added, `stet prove` failed in the
+   caller's project, on one of the library's lemmas. test/caller.sh now tries both.
+
+### For the owner to decide
+SPEC.md allows all of these, so they're unchanged. The minimum quality is 800 kbps in each.
+1. **Many tiny groups can crowd out a large one.** One group of 1,000 and 1,000 groups of one share
+   a link with room for 1,000. The large group gets 1 viewer in, and the single viewers get 999.
+   With one group of 5,000, 1,000 groups of five and room for 5,000, it's 40% against 60%. Upgrades
+   lean the same way. The claims permit it, as their "give or take one viewer" is for each group.
+   Sharing by viewer would need a lottery, or a way to count small groups together.
+2. **A plan buys nothing at admission.** With room for half, a group of weight 100 loses 500 of its
+   1,000 viewers, as does one of weight 1. The alternative is to refuse lighter plans first.
+3. **Admission is even, and doesn't admit the most viewers that it could.** Three links each have
+   room for 1,000, and a group of 1,000 of their own. A group of 10,000 crosses all three. Then
+   1,182 viewers are admitted, where 3,000 could be if that group were shut out.
+4. **One limiting link is named, though another may be just behind it.** A group of 2,000 crosses
+   links with room for 1,000 and 1,001. The first is named, but making it ten times larger admits
+   only one more viewer. The spare figures show this. The alternative is to list every full link.
+5. **A heavy plan can hold a light one at the minimum.** With qualities of 800, 2,500, 5,000 and
+   15,000 kbps, weight 7 gets everyone to 15,000 before weight 1 gets anyone to 2,500. Counting
+   weights in steps would change that.
+6. **A group with `"links": []` gets its best quality, and is charged to no link,** with no warning.
+   If a route is never really empty, it would be safer to reject one.
+7. **Only Stet can call the library directly.** Other languages go through the command's `--json`.
+
+### Seen, and too unlikely to count
+- Time can grow with the square of a route's length. One made-up route of 40,000 links took 39 s.
+- In the tables, a link that's named "-" looks like no limit. `--json` tells them apart.
