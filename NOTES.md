@@ -1,26 +1,7 @@
 # Notes
 
 ## Open questions about the spec
-REVIEWS.md has worked examples of several of these.
-- **Should many tiny groups be able to crowd out a large one?** They can. In a turn, every group gets
-  its first place before any gets a second, so each may be up to one viewer ahead of its share. Over
-  thousands of groups of a few viewers, that can be most of a link.
-- **Can a group be split?** The spec raises groups, but promises that no *viewer* could move up.
-  Both can only hold if a group may be split, so it is. The viewers who don't fit are frozen, and
-  the rest go on. A group can therefore have several ceilings, each with a number of viewers.
-- **Do plan weights count for admission?** We assume not, since a watchable picture for everyone
-  comes before premium upgrades. Groups that one link holds back lose the same share of their
-  viewers, to within one viewer each, even where an uneven split would admit more in all.
-- **May anyone be upgraded while others are refused?** Yes, but only with capacity that could admit
-  nobody: on other links, or in scraps below the minimum rate. Otherwise rule 3 would break.
-- **What does a weight buy?** We assume data rate for each viewer: weight 2 reaches 4,000 kbps in
-  the same turn as weight 1 reaches 2,000. It could also have meant twice as many steps.
-- **Does each viewer have a stream of their own on every link?** We assume so. A link that carries
-  one copy for many viewers, such as the feed of a cache, should be left off their route.
-- **Is one limiting link enough?** We name the one that stopped a group's worst-off viewers. Another
-  may be nearly as full, so enlarging the named link may gain little.
-- **May a route be empty?** We assume so, and that group gets the best that it can play.
-- **Which languages call the library?** We assume Stet. Others can use the command's JSON.
+None.
 
 ## Rules that must always hold
 1. No link carries more than its capacity, in whole kilobits per second.
@@ -36,8 +17,43 @@ REVIEWS.md has worked examples of several of these.
    heavier one who could play it, refusals fall evenly to within one viewer for each group, and like
    groups differ by one viewer at most.
 8. Another project can add the library, use all of its interface, and pass `stet prove`.
+9. If every link has at least its need, the allocation gives every viewer their goal or better,
+   however much more some links have.
+10. No need is padded: with one kilobit less on that link, and plenty on all the others, somebody
+    misses their goal.
+11. Adding or changing a valid target never changes an allocation.
 
 ## Other rules
+The owner has settled these. REVIEWS.md has worked examples of several.
+- Many tiny groups can crowd out a large one. In a turn, every group gets its first place before any
+  gets a second, so each may be up to one viewer ahead of its share. README.md has to warn of that.
+- A group can be split. The viewers who don't fit are frozen and the rest go on, so a group can have
+  several ceilings, each with a number of viewers.
+- Plan weights don't count for admission. Groups that one link holds back lose the same share of
+  their viewers, to within one viewer each, even where an uneven split would admit more in all.
+- Viewers may be upgraded while others are refused, but only with capacity that could admit nobody:
+  on other links, or in scraps below the minimum rate.
+- A weight buys data rate for each viewer, and not steps: weight 2 reaches 4,000 kbps in the same
+  turn as weight 1 reaches 2,000. So a heavy plan can hold a light one at the minimum.
+- Each viewer has a stream of their own on every link. A link that carries one copy for many
+  viewers, such as the feed of a cache, should be left off their route.
+- One limiting link is named, the one that stopped a group's worst-off viewers, even if another is
+  nearly as full.
+- A route may be empty. That group gets the best that it can play, with no warning.
+- Only Stet calls the library. Other languages use the command's JSON.
+
+On targets and needs:
+- A group's goal is its own target, or else its plan's, or else the minimum quality, and is never
+  above its device limit.
+- An unknown target is a mistake, even on an unused plan, and whether or not needs are asked for.
+- A link's need is what it would carry if no link were ever full, just after the last viewer who
+  crosses it reaches their goal. It's exact to the viewer, and a group of no viewers sets none.
+- A plan's refused and below-goal viewers are those of the allocation under today's capacities.
+- A figure of the needs that would pass 9,223,372,036,854,775,807 is a mistake, which names the
+  first such link, or else the first such plan. The scenario can still be allocated.
+- The needs of 100,000 groups on 10,000 links take a few seconds at most, for any number of viewers.
+
+And also:
 - If several links on a route have no room for the same viewer, the first that the group lists is
   named. A link that only fills up afterward isn't.
 - A link of capacity 0 admits nobody.

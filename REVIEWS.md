@@ -19,8 +19,9 @@
    this folder failed, as did an import by path. Once it could be added, `stet prove` failed in the
    caller's project, on one of the library's lemmas. test/caller.sh now tries both.
 
-### For the owner to decide
-SPEC.md allows all of these, so they're unchanged. The minimum quality is 800 kbps in each.
+### Put to the owner, and since settled
+The owner kept all of these as they are, and NOTES.md has them as rules. The minimum quality is 800
+kbps in each.
 1. **Many tiny groups can crowd out a large one.** One group of 1,000 and 1,000 groups of one share
    a link with room for 1,000. The large group gets 1 viewer in, and the single viewers get 999.
    With one group of 5,000, 1,000 groups of five and room for 5,000, it's 40% against 60%. Upgrades
