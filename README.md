@@ -30,9 +30,9 @@ and rates are in kilobits per second.
 | List | Fields |
 |-|-|
 | `qualities` | `name`, and `kbps` from 1 up. They can be in any order, and the lowest is the minimum |
-| `plans` | `name`, and `weight` from 1 up |
+| `plans` | `name`, `weight` from 1 up, and optionally a `target`, which is the name of a quality |
 | `links` | `name`, and `capacity_kbps` from 0 up |
-| `groups` | `name`, `viewers` from 0 up, the `links` that it crosses, its `plan`, and optionally a `device_limit`, which is the best quality that it can play |
+| `groups` | `name`, `viewers` from 0 up, the `links` that it crosses, its `plan`, and optionally a `device_limit`, which is the best quality that it can play, and a `target` of its own |
 
 ## The library
 

@@ -172,3 +172,23 @@ test "the random scenarios have refusals, split groups and groups that no link l
   expect shares.count(share => share.ceilings.size > 1) > 100
   expect shares.count(share => share.limited_by is none) > 100
 }
+
+// Gives about half of the plans and groups a target, which may be above a device limit.
+fn with_random_targets(take scenario: Scenario, seed: u64) -> Scenario {
+  var rng = random.new(~seed)
+  qualities = copy scenario.qualities
+  for edit plan in scenario.plans {
+    plan.target = qualities.get(rng.below(2 * qualities.size))?.name
+  }
+
+  for edit group in scenario.groups {
+    group.target = qualities.get(rng.below(2 * qualities.size))?.name
+  }
+
+  scenario
+}
+
+test "targets never change an allocation" (seed: u64) {
+  drawn = random_scenario(seed)
+  expect allocate(with_random_targets(drawn, seed)) == allocate(drawn)
+}

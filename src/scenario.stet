@@ -7,8 +7,10 @@ import ./units { Kbps, Rate, Viewers, Weight }
 part proofs/scenario
 
 pub data Quality { name: Text, kbps: Rate }
-pub data Plan { name: Text, weight: Weight }
 pub data Link { name: Text, capacity_kbps: Kbps }
+
+// A target is the quality that viewers are meant to get. It has no effect on an allocation.
+pub data Plan { name: Text, weight: Weight, target: Text? = none }
 
 // Viewers who cross the same links, on the same plan, with the same kind of device.
 pub data Group {
@@ -17,6 +19,7 @@ pub data Group {
   links: List<Text>,
   plan: Text,
   device_limit: Text? = none,  // The best quality that they can play. With none, they can play all.
+  target: Text? = none,        // With none, they have their plan's.
 }
 
 // The qualities may be in any order. The one with the lowest rate is the minimum.
@@ -38,6 +41,7 @@ pub type Mistake =
   | repeated_name(kind: Kind, name: Text)
   | unknown_name(group: Text, kind: Kind, name: Text)
   | repeated_link(group: Text, link: Text)  // It's unclear whether to charge the link twice.
+  | unknown_target(kind: Kind, name: Text, quality: Text)  // The name is a plan's or a group's.
 
 Mistake is Shown {
   fn text(self) -> Text {
@@ -47,6 +51,8 @@ Mistake is Shown {
       :repeated_name(kind, name) => "more than one {kind.name} is named '{name}'"
       :unknown_name(group, kind, name) => "group '{group}': there is no {kind.name} named '{name}'"
       :repeated_link(group, link) => "group '{group}': the link '{link}' is listed twice"
+      :unknown_target(kind, name, quality) =>
+        "{kind.name} '{name}': the target '{quality}' isn't one of the qualities"
     }
   }
 }
@@ -59,7 +65,17 @@ pub spec fn is_well_formed(scenario: Scenario) -> Bool {
     and are_distinct(scenario.plans.map(plan => plan.name))
     and are_distinct(scenario.links.map(link => link.name))
     and are_distinct(scenario.groups.map(group => group.name))
-    and every group in scenario.groups { refers_well(scenario, group) }
+    and (every group in scenario.groups { refers_well(scenario, group) })
+    and has_known_targets(scenario)
+}
+
+pub spec fn has_known_targets(scenario: Scenario) -> Bool {
+  (every plan in scenario.plans { is_known(scenario, plan.target) })
+    and every group in scenario.groups { is_known(scenario, group.target) }
+}
+
+pub spec fn is_known(scenario: Scenario, target: Text?) -> Bool {
+  target is none or scenario.qualities.any(quality => target == quality.name)
 }
 
 // A group names only what the scenario has, and each link once.
@@ -100,7 +116,8 @@ pub fn Scenario.ladder(self) -> List<Quality> {
   @qualities.sorted_by(quality => quality.kbps)
 }
 
-// The Network has the same links and groups as the scenario, in the same order.
+// The Network has the same links and groups as the scenario, in the same order. Targets are checked
+// and then left out, so that they can't sway an allocation.
 pub fn network_of(scenario: Scenario) -> Network {
   claim succeeds == is_well_formed(scenario)
   claim if succeeds {
@@ -134,6 +151,9 @@ pub fn network_of(scenario: Scenario) -> Network {
     prove scenario.qualities.has(ladder[top - 1])
     groups.push(Audience { viewers: group.viewers, route, weight, top })
   }
+
+  for plan in scenario.plans { check_target(qualities, :plan, plan.name, plan.target) }
+  for group in scenario.groups { check_target(qualities, :group, group.name, group.target) }
 
   Network { rates, capacities: scenario.links.map(link => link.capacity_kbps), groups }
 }
@@ -176,6 +196,12 @@ fn positions(kind: Kind, names: [Text]) -> Map<Text, Size> {
 
 fn look_up(known: Map<Text, Size>, kind: Kind, name: Str, group: Group) -> Size {
   known.get(name) else fail Mistake.unknown_name(group.name, kind, name)
+}
+
+fn check_target(qualities: Map<Text, Size>, kind: Kind, name: Str, target: Text?) {
+  if target is some(quality) and not qualities.has(quality) {
+    fail Mistake.unknown_target(kind, name, quality)
+  }
 }
 
 fn route_of(group: Group, links: Map<Text, Size>) -> List<Size> {

@@ -49,3 +49,10 @@ test "a group can only name what's there, and each link once" {
   twice = with_group(Group { ..phones, links: ["core", "edge", "core"] })
   expect network_of(twice) fails :repeated_link("phones", "core")
 }
+
+test "a target has to be a quality, even where no viewer would have it as their goal" {
+  plans = sample.plans + [Plan { name: "trial", weight: 1, target: "8k" }]
+  expect network_of(Scenario { ..sample, plans }) fails :unknown_target(:plan, "trial", "8k")
+  nobody = with_group(Group { ..phones, viewers: 0, device_limit: "sd", target: "HD" })
+  expect network_of(nobody) fails :unknown_target(:group, "phones", "HD")
+}

@@ -69,6 +69,16 @@ test "a scenario with a mistake is rejected with 1, and the message says where" 
   })
 }
 
+test "a target is accepted, unless it's not a quality" with scenarios {
+  with_tool(() => {
+    targeted = example.replace(`"weight"`, `"target": "720p", "weight"`)
+    expect run_command("", input: targeted) == CommandResult { stdout: example_tables }
+    unknown = "the target '8k' isn't one of the qualities"
+    expect_rejected(`"weight"`, `"target": "8k", "weight"`, "plan 'basic': {unknown}")
+    expect_rejected("3,", `3, "target": "8k",`, "group 'far': {unknown}")
+  })
+}
+
 test "a number that's out of range, or an unknown field, is rejected with 1" with scenarios {
   with_tool(() => {
     expect_rejected("25", "-1", `"links[0].capacity_kbps": must be at least 0`)
