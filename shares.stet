@@ -1,4 +1,5 @@
-// The library's entry point: `allocate` takes a Scenario and returns an Allocation.
+// The library's entry point. `allocate` takes a Scenario and returns an Allocation, and `needs_of`
+// says what capacity it would take to meet the Scenario's targets.
 
 pub module
 
@@ -9,9 +10,10 @@ import ./src/ladder {
   has_kept_turns, load_after, next_move, reached, traffic_after, was_full,
 }
 import ./src/links { crosses }
+import ./src/needs { groups_by_link, last_goal, traffic_through }
 import ./src/rules { rises }
 import ./src/scenario {
-  are_rates_of, describes, is_permitted, is_well_formed, network_of, stands_for,
+  are_rates_of, describes, goals_of, is_permitted, is_well_formed, network_of, stands_for,
 }
 import ./src/turns { is_due_before, made_after }
 import ./src/units
@@ -114,4 +116,62 @@ fn ceilings_of(at_level: [Viewers], ladder: [Quality]) -> List<Ceiling> {
 
 fn load_of(link: Link, spare_kbps: Kbps) -> LinkLoad {
   LinkLoad { name: link.name, used_kbps: link.capacity_kbps - spare_kbps, spare_kbps }
+}
+
+pub data LinkNeed {
+  name: Text,
+  admit_kbps: Kbps,   // What it would carry with all its viewers at the minimum quality.
+  needed_kbps: Kbps,  // What it would carry as the last of them reached their goal, if none filled.
+  short_kbps: Kbps,   // How much of that is beyond its capacity.
+  set_by: Text?,      // That last viewer's group, if the link has any viewers.
+}
+
+// The links are in the scenario's order.
+pub data Needs { links: List<LinkNeed> }
+
+// Works out the capacity that each link needs for every viewer to reach their goal. It fails with a
+// `Mistake` if the scenario has one, or if a figure is too large.
+pub fn needs_of(scenario: Scenario) -> Needs fails Mistake {
+  network = network_of(scenario)
+  goals = goals_of(scenario, network)
+  by_link = groups_by_link(network)
+  var links = List<LinkNeed>()
+  for at, link in scenario.links {
+    links.push(need_of(link, by_link[at], scenario, network, goals))
+  }
+
+  Needs { links }
+}
+
+fn need_of(
+  link: Link,
+  groups: [Size],
+  scenario: Scenario,
+  network: Network,
+  goals: [Size],
+) -> LinkNeed {
+  name = link.name
+  last = last_goal(network, goals, groups)
+    else return LinkNeed { name, admit_kbps: 0, needed_kbps: 0, short_kbps: 0, set_by: none }
+
+  at_minimum = groups.map(at => i128(network.groups[at].viewers) * network.rates[1])
+  needed_kbps = total(:link, name, groups.map(at => traffic_through(network, at, last)))
+  LinkNeed {
+    name,
+    admit_kbps: total(:link, name, at_minimum),
+    needed_kbps,
+    short_kbps: max(needed_kbps - link.capacity_kbps, 0),
+    set_by: scenario.groups[last.group].name,
+  }
+}
+
+// Adds up one of the figures of a link or a plan.
+fn total(kind: Kind, name: Str, terms: [i128]) -> Int {
+  var sum = 0
+  for term in terms {
+    if term > Int.max_value() - sum { fail Mistake.too_large(kind, name) }
+    sum += Int(term)
+  }
+
+  sum
 }

@@ -192,3 +192,188 @@ test "targets never change an allocation" (seed: u64) {
   drawn = random_scenario(seed)
   expect allocate(with_random_targets(drawn, seed)) == allocate(drawn)
 }
+
+// Needs
+
+const basic = Plan { name: "basic", weight: 1, target: "hd" }
+
+// The qualities and the plan of the ticket's cases, with any other plans.
+fn event(other_plans: [Plan], links: [(Text, Kbps)], groups: [Group]) -> Scenario {
+  Scenario {
+    qualities: [
+      Quality { name: "sd", kbps: 1000 },
+      Quality { name: "hd", kbps: 2000 },
+      Quality { name: "uhd", kbps: 4000 },
+    ],
+    plans: [basic] + other_plans,
+    links: links.map(((name, capacity_kbps)) => Link { name, capacity_kbps }),
+    groups,
+  }
+}
+
+fn need(
+  name: Str,
+  admit_kbps: Kbps,
+  needed_kbps: Kbps,
+  short_kbps: Kbps,
+  set_by: Text?,
+) -> LinkNeed {
+  LinkNeed { name, admit_kbps, needed_kbps, short_kbps, set_by }
+}
+
+const club = Group { name: "club", viewers: 10, links: ["core"], plan: "premium" }
+
+test "a need is exact to the viewer where turns tie" {
+  premium = Plan { name: "premium", weight: 2 }
+  pair = Group { ..town, viewers: 2 }
+  scraps_fit = needs_of(event([premium], [("core", 30_000)], [pair, club]))
+  expect scraps_fit.links == [need("core", 12_000, 34_000, 4000, "town")]
+  larger = needs_of(event([premium], [("core", 31_000)], [pair, club]))
+  expect larger.links == [need("core", 12_000, 34_000, 3000, "town")]
+  club_first = needs_of(event([premium], [("core", 30_000)], [club, pair]))
+  expect club_first.links == [need("core", 12_000, 36_000, 6000, "town")]
+}
+
+test "a group's own target counts, up to its device limit, if it has any viewers" {
+  needs = needs_of(
+    event(
+      [],
+      [("a", 9000), ("b", 9000), ("c", 9000), ("d", 9000)],
+      [
+        Group { ..town, name: "bar", viewers: 3, links: ["a"], target: "uhd" },
+        Group { ..town, name: "bus", viewers: 3, links: ["b"], target: "sd" },
+        Group { ..town, name: "old", viewers: 3, links: ["c"], target: "uhd", device_limit: "hd" },
+        Group { ..town, name: "empty", viewers: 0, links: ["b", "d"], target: "uhd" },
+        Group { ..town, name: "local", viewers: 5, links: [] },
+      ],
+    )
+  )
+  expect needs.links == [
+    need("a", 3000, 12_000, 3000, "bar"),
+    need("b", 3000, 3000, 0, "bus"),
+    need("c", 3000, 6000, 0, "old"),
+    need("d", 0, 0, 0, none),
+  ]
+}
+
+test "a need doesn't rely on another link to hold a heavy plan back" {
+  needs = needs_of(
+    event(
+      [Plan { name: "premium", weight: 4 }],
+      [("core", 30_000), ("edge", 10_000)],
+      [town, Group { ..club, links: ["core", "edge"] }],
+    )
+  )
+  expect needs.links
+    == [need("core", 20_000, 60_000, 30_000, "town"), need("edge", 10_000, 10_000, 0, "club")]
+}
+
+test "a need may be huge, and one that's too large doesn't stop an allocation" {
+  world = Group { ..town, name: "world", viewers: 4_000_000_000_000_000 }
+  needs = needs_of(event([], [("core", 5000)], [world]))
+  expect needs.links == [
+    need(
+      "core",
+      4_000_000_000_000_000_000,
+      8_000_000_000_000_000_000,
+      7_999_999_999_999_995_000,
+      "world",
+    ),
+  ]
+
+  too_many = event([], [("core", 5000)], [Group { ..world, viewers: 5_000_000_000_000_000 }])
+  expect needs_of(too_many) fails :too_large(:link, "core")
+  expect allocate(too_many).groups[0].ceilings
+    == [Ceiling { quality: "sd", kbps: 1000, viewers: 5 }]
+}
+
+test "a need may be the largest number, and the first link that passes it is named" {
+  most = Int.max_value()
+  crowd = Group { ..town, name: "crowd", viewers: most, links: ["c", "b", "a"] }
+  fits = Scenario {
+    ..event([], [("a", 0), ("b", 0), ("c", 0)], [crowd]),
+    qualities: [Quality { name: "hd", kbps: 1 }, Quality { name: "vast", kbps: most }],
+  }
+
+  expect needs_of(fits).links[0] == need("a", most, most, most, "crowd")
+  one_more = Group { ..town, viewers: 1, links: ["c", "b"] }
+  expect needs_of(Scenario { ..fits, groups: [crowd, one_more] }) fails :too_large(:link, "b")
+  vast = List.filled_by(5, at => Group { ..crowd, name: "g{at}", target: "vast" })
+  expect needs_of(Scenario { ..fits, groups: vast }) fails :too_large(:link, "a")
+}
+
+// The model of the needs also follows each viewer, and shares no code with the library.
+fn goal_slowly(scenario: Scenario, group: Group) -> Int {
+  rates = Map.of(scenario.qualities, quality => (quality.name, Int(quality.kbps)))
+  plan = scenario.plans.first_where(plan => plan.name == group.plan) else panic("no such plan")
+  var kbps = rates.values().min() else panic("no qualities")
+  if plan.target is some(name) { kbps = rates[name] }
+  if group.target is some(name) { kbps = rates[name] }
+  if group.device_limit is some(name) { kbps = min(kbps, rates[name]) }
+  kbps
+}
+
+fn link_needs_slowly(scenario: Scenario) -> List<LinkNeed> {
+  qualities = scenario.qualities.sorted_by(quality => quality.kbps)
+  goals = scenario.groups.map(group => goal_slowly(scenario, group))
+  moves = moves_in_order(scenario, qualities).sorted_by(move => {
+    (move.turn, F64(move.viewer) / F64(scenario.groups[move.group].viewers), move.group)
+  })
+
+  scenario.links.map(link => {
+    var carried = 0, answer = need(link.name, 0, 0, 0, none)
+    for move in moves.filter(move => scenario.groups[move.group].links.has(link.name)) {
+      kbps = qualities[move.quality].kbps
+      carried += kbps - if move.quality == 0 { 0 } else { qualities[move.quality - 1].kbps }
+      if move.quality == 0 { answer.admit_kbps += kbps }
+      if kbps == goals[move.group] {
+        answer.needed_kbps = carried
+        answer.short_kbps = max(carried - link.capacity_kbps, 0)
+        answer.set_by = scenario.groups[move.group].name
+      }
+    }
+
+    answer
+  })
+}
+
+test "the needs are the same as from following each viewer" (seed: u64) {
+  drawn = with_random_targets(random_scenario(seed), seed)
+  expect needs_of(drawn).links == link_needs_slowly(drawn)
+}
+
+fn meets_every_goal(scenario: Scenario, capacities: [Kbps]) -> Bool {
+  links = List.filled_by(capacities.size, at => {
+    Link { ..scenario.links[at], capacity_kbps: capacities[at] }
+  })
+
+  for at, share in allocate(Scenario { ..scenario, links }).groups {
+    goal = goal_slowly(scenario, scenario.groups[at])
+    if share.refused > 0 or share.ceilings.any(ceiling => ceiling.kbps < goal) { return false }
+  }
+
+  true
+}
+
+// Groups are often of one size, or in a simple ratio, so that their shares tie or only just differ.
+fn with_huge_groups(take scenario: Scenario, edit rng: random.Rng) -> Scenario {
+  scale = 1 << rng.below(50)
+  for edit group in scenario.groups { group.viewers = group.viewers / 5 * scale + rng.below(2) }
+  scenario
+}
+
+test "each need is enough, whatever the other links have, and a kilobit less isn't" (seed: u64) {
+  var rng = random.new(seed)
+  small = with_random_targets(random_scenario(seed), seed)
+  for drawn in [small, with_huge_groups(small, edit rng)] {
+    needed = needs_of(drawn).links.map(link => link.needed_kbps)
+    expect meets_every_goal(drawn, needed)
+    expect meets_every_goal(drawn, needed.map(kbps => Kbps(kbps + rng.below(1 << rng.below(60)))))
+    for at, kbps in needed {
+      if kbps == 0 { continue }
+      var capacities = List<Kbps>.filled(needed.size, Int.max_value())
+      capacities[at] = kbps - 1
+      expect not meets_every_goal(drawn, capacities)
+    }
+  }
+}

@@ -274,10 +274,10 @@ pub spec fn has_admitted_first(network: Network, placements: [Placement]) -> Boo
 }
 
 // A group's chance to move viewers up to `level` from the one below.
-data Step { group: Size, level: Size }
+pub data Step { group: Size, level: Size }
 
 // Steps are taken in order of the rate that they lead to, divided by the group's weight.
-fn is_earlier(network: Network, a: Step, b: Step) -> Bool {
+pub fn is_earlier(network: Network, a: Step, b: Step) -> Bool {
   i128(network.rates[a.level]) * network.groups[b.group].weight
     < i128(network.rates[b.level]) * network.groups[a.group].weight
 }

@@ -42,6 +42,7 @@ pub type Mistake =
   | unknown_name(group: Text, kind: Kind, name: Text)
   | repeated_link(group: Text, link: Text)  // It's unclear whether to charge the link twice.
   | unknown_target(kind: Kind, name: Text, quality: Text)  // The name is a plan's or a group's.
+  | too_large(kind: Kind, name: Text)  // A figure of its needs doesn't fit in an Int.
 
 Mistake is Shown {
   fn text(self) -> Text {
@@ -53,11 +54,13 @@ Mistake is Shown {
       :repeated_link(group, link) => "group '{group}': the link '{link}' is listed twice"
       :unknown_target(kind, name, quality) =>
         "{kind.name} '{name}': the target '{quality}' isn't one of the qualities"
+      :too_large(kind, name) =>
+        "{kind.name} '{name}': a figure would pass {Int.max_value().with_commas()}"
     }
   }
 }
 
-// A scenario that has none of the mistakes above.
+// A scenario that has none of the mistakes above, other than figures that are too large.
 pub spec fn is_well_formed(scenario: Scenario) -> Bool {
   scenario.qualities.size > 0
     and has_distinct_rates(scenario.qualities)
@@ -156,6 +159,19 @@ pub fn network_of(scenario: Scenario) -> Network {
   for group in scenario.groups { check_target(qualities, :group, group.name, group.target) }
 
   Network { rates, capacities: scenario.links.map(link => link.capacity_kbps), groups }
+}
+
+// The level that each group is meant to reach.
+pub fn goals_of(scenario: Scenario, network: Network) -> List<Size> {
+  qualities = positions(:quality, scenario.ladder().map(quality => quality.name))
+  plans = positions(:plan, scenario.plans.map(plan => plan.name))
+  List<Size>.filled_by(scenario.groups.size, at => {
+    group = scenario.groups[at]
+    match group.target else scenario.plans[plans[group.plan]].target {
+      some(name) => min(qualities[name] + 1, network.groups[at].top)
+      none => 1
+    }
+  })
 }
 
 fn rates_by_level(ladder: [Quality]) -> List<Kbps> {
