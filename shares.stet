@@ -13,7 +13,8 @@ import ./src/links { crosses }
 import ./src/needs { groups_by_link, last_goal, traffic_through }
 import ./src/rules { rises }
 import ./src/scenario {
-  are_rates_of, describes, goals_of, is_permitted, is_well_formed, network_of, stands_for,
+  are_rates_of, describes, goals_of, groups_by_plan, is_permitted, is_well_formed, network_of,
+  stands_for,
 }
 import ./src/turns { is_due_before, made_after }
 import ./src/units
@@ -126,11 +127,19 @@ pub data LinkNeed {
   set_by: Text?,      // That last viewer's group, if the link has any viewers.
 }
 
-// The links are in the scenario's order.
-pub data Needs { links: List<LinkNeed> }
+// How a plan's viewers fare under today's capacities.
+pub data PlanShortfall {
+  name: Text,
+  viewers: Viewers,
+  refused: Viewers,
+  below_goal: Viewers,  // These are admitted, with a ceiling below their own group's goal.
+}
 
-// Works out the capacity that each link needs for every viewer to reach their goal. It fails with a
-// `Mistake` if the scenario has one, or if a figure is too large.
+// The links and the plans are in the scenario's order.
+pub data Needs { links: List<LinkNeed>, plans: List<PlanShortfall> }
+
+// Works out the capacity that each link needs for every viewer to reach their goal, and who misses
+// theirs today. It fails with a `Mistake` if the scenario has one, or if a figure is too large.
 pub fn needs_of(scenario: Scenario) -> Needs fails Mistake {
   network = network_of(scenario)
   goals = goals_of(scenario, network)
@@ -140,7 +149,15 @@ pub fn needs_of(scenario: Scenario) -> Needs fails Mistake {
     links.push(need_of(link, by_link[at], scenario, network, goals))
   }
 
-  Needs { links }
+  shares = allocate(scenario).groups
+  goal_rates = goals.map(level => network.rates[level])
+  by_plan = groups_by_plan(scenario)
+  var plans = List<PlanShortfall>()
+  for at, plan in scenario.plans {
+    plans.push(shortfall_of(plan, by_plan[at], scenario, shares, goal_rates))
+  }
+
+  Needs { links, plans }
 }
 
 fn need_of(
@@ -163,6 +180,27 @@ fn need_of(
     short_kbps: max(needed_kbps - link.capacity_kbps, 0),
     set_by: scenario.groups[last.group].name,
   }
+}
+
+fn shortfall_of(
+  plan: Plan,
+  groups: [Size],
+  scenario: Scenario,
+  shares: [Share],
+  goal_rates: [Kbps],
+) -> PlanShortfall {
+  // The other figures count some of these viewers, so they fit if this one does.
+  viewers = total(:plan, plan.name, groups.map(at => i128(scenario.groups[at].viewers)))
+  PlanShortfall {
+    name: plan.name,
+    viewers,
+    refused: groups.sum(at => shares[at].refused),
+    below_goal: groups.sum(at => viewers_below(shares[at], goal_rates[at])),
+  }
+}
+
+fn viewers_below(share: Share, kbps: Kbps) -> Viewers {
+  share.ceilings.sum(ceiling => if ceiling.kbps < kbps { ceiling.viewers } else { 0 })
 }
 
 // Adds up one of the figures of a link or a plan.

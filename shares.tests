@@ -221,6 +221,10 @@ fn need(
   LinkNeed { name, admit_kbps, needed_kbps, short_kbps, set_by }
 }
 
+fn shortfall(name: Str, viewers: Viewers, refused: Viewers, below_goal: Viewers) -> PlanShortfall {
+  PlanShortfall { name, viewers, refused, below_goal }
+}
+
 const club = Group { name: "club", viewers: 10, links: ["core"], plan: "premium" }
 
 test "a need is exact to the viewer where turns tie" {
@@ -228,8 +232,10 @@ test "a need is exact to the viewer where turns tie" {
   pair = Group { ..town, viewers: 2 }
   scraps_fit = needs_of(event([premium], [("core", 30_000)], [pair, club]))
   expect scraps_fit.links == [need("core", 12_000, 34_000, 4000, "town")]
+  expect scraps_fit.plans == [shortfall("basic", 2, 0, 0), shortfall("premium", 10, 0, 0)]
   larger = needs_of(event([premium], [("core", 31_000)], [pair, club]))
   expect larger.links == [need("core", 12_000, 34_000, 3000, "town")]
+  expect larger.plans[0] == shortfall("basic", 2, 0, 1)
   club_first = needs_of(event([premium], [("core", 30_000)], [club, pair]))
   expect club_first.links == [need("core", 12_000, 36_000, 6000, "town")]
 }
@@ -254,6 +260,7 @@ test "a group's own target counts, up to its device limit, if it has any viewers
     need("c", 3000, 6000, 0, "old"),
     need("d", 0, 0, 0, none),
   ]
+  expect needs.plans == [shortfall("basic", 14, 0, 2)]
 }
 
 test "a need doesn't rely on another link to hold a heavy plan back" {
@@ -266,6 +273,7 @@ test "a need doesn't rely on another link to hold a heavy plan back" {
   )
   expect needs.links
     == [need("core", 20_000, 60_000, 30_000, "town"), need("edge", 10_000, 10_000, 0, "club")]
+  expect needs.plans == [shortfall("basic", 10, 0, 0), shortfall("premium", 10, 0, 0)]
 }
 
 test "a need may be huge, and one that's too large doesn't stop an allocation" {
@@ -280,6 +288,7 @@ test "a need may be huge, and one that's too large doesn't stop an allocation" {
       "world",
     ),
   ]
+  expect needs.plans == [shortfall("basic", 4_000_000_000_000_000, 3_999_999_999_999_995, 5)]
 
   too_many = event([], [("core", 5000)], [Group { ..world, viewers: 5_000_000_000_000_000 }])
   expect needs_of(too_many) fails :too_large(:link, "core")
@@ -300,6 +309,22 @@ test "a need may be the largest number, and the first link that passes it is nam
   expect needs_of(Scenario { ..fits, groups: [crowd, one_more] }) fails :too_large(:link, "b")
   vast = List.filled_by(5, at => Group { ..crowd, name: "g{at}", target: "vast" })
   expect needs_of(Scenario { ..fits, groups: vast }) fails :too_large(:link, "a")
+}
+
+test "a plan with too many viewers is named only if no link is, and the first such plan" {
+  most = Int.max_value()
+  plans = [Plan { name: "unused", weight: 1 }, Plan { name: "premium", weight: 1 }]
+  crowd = Group { ..club, name: "crowd", viewers: most, links: [] }
+  expect needs_of(event(plans, [], [crowd])).plans
+    == [shortfall("basic", 0, 0, 0), shortfall("unused", 0, 0, 0), shortfall("premium", most, 0, 0)]
+
+  var groups: List<Group> = [crowd, Group { ..club, viewers: 1 }]
+  expect needs_of(event(plans, [("core", 0)], groups)) fails :too_large(:plan, "premium")
+  groups += [Group { ..crowd, name: "throng", plan: "basic" }, town]
+  expect needs_of(event(plans, [("core", 0)], groups)) fails :too_large(:plan, "basic")
+  expect allocate(event(plans, [("core", 0)], groups)).groups[3].refused == 10
+  groups[2].links = ["core"]
+  expect needs_of(event(plans, [("core", 0)], groups)) fails :too_large(:link, "core")
 }
 
 // The model of the needs also follows each viewer, and shares no code with the library.
@@ -337,9 +362,25 @@ fn link_needs_slowly(scenario: Scenario) -> List<LinkNeed> {
   })
 }
 
+fn shortfalls_slowly(scenario: Scenario) -> List<PlanShortfall> {
+  var by_name = Map.of(scenario.plans, plan => (plan.name, shortfall(plan.name, 0, 0, 0)))
+  for at, share in allocate_slowly(scenario).groups {
+    group = scenario.groups[at]
+    edit plan = by_name[group.plan]
+    plan.viewers += group.viewers
+    plan.refused += share.refused
+    for ceiling in share.ceilings {
+      if ceiling.kbps < goal_slowly(scenario, group) { plan.below_goal += ceiling.viewers }
+    }
+  }
+
+  by_name.values()
+}
+
 test "the needs are the same as from following each viewer" (seed: u64) {
   drawn = with_random_targets(random_scenario(seed), seed)
-  expect needs_of(drawn).links == link_needs_slowly(drawn)
+  expect needs_of(drawn)
+    == Needs { links: link_needs_slowly(drawn), plans: shortfalls_slowly(drawn) }
 }
 
 fn meets_every_goal(scenario: Scenario, capacities: [Kbps]) -> Bool {

@@ -174,6 +174,14 @@ pub fn goals_of(scenario: Scenario, network: Network) -> List<Size> {
   })
 }
 
+// For each plan, the positions of its groups.
+pub fn groups_by_plan(scenario: Scenario) -> List<List<Size>> {
+  plans = positions(:plan, scenario.plans.map(plan => plan.name))
+  var by_plan = List.filled(scenario.plans.size, List<Size>())
+  for at, group in scenario.groups { by_plan[plans[group.plan]].push(at) }
+  by_plan
+}
+
 fn rates_by_level(ladder: [Quality]) -> List<Kbps> {
   proved require every j in 0..ladder.size {
     every i in 0..j { ladder[i].kbps <= ladder[j].kbps }
