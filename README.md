@@ -3,6 +3,7 @@
 A library, with a small command, that shares congested network links among groups of viewers in
 fixed quality steps. Everyone who fits gets a watchable picture first, and then upgrades go out in
 weighted turns. It returns each group's quality ceilings, its refused viewers and its limiting link.
+It also says how much capacity each link needs for every viewer to get a target quality.
 
 ## The command
 
@@ -34,6 +35,46 @@ and rates are in kilobits per second.
 | `links` | `name`, and `capacity_kbps` from 0 up |
 | `groups` | `name`, `viewers` from 0 up, the `links` that it crosses, its `plan`, and optionally a `device_limit`, which is the best quality that it can play, and a `target` of its own |
 
+## What each link needs
+
+A group's *goal* is its own `target`, or else its plan's, or else the minimum quality, and is never
+above its device limit. A target is only a question: it neither caps nor favors anyone. `--needs`
+prints the answer in place of the allocation, with the same exit codes, and as JSON with `--json`.
+[examples/targets.json](examples/targets.json) is the scenario above, with 720p as both plans' target:
+
+    $ tmp/shares --needs examples/targets.json
+    link    admit kbps  needed kbps  short kbps  set by
+    core    22,400,000   90,000,000           0  city-web
+    city    20,000,000   82,500,000           0  city-web
+    island   2,400,000    7,500,000   5,500,000  island
+
+    plan     viewers  refused  below goal
+    basic     15,000      500       2,500
+    premium   13,000        0           0
+
+| Figure | What it is |
+|-|-|
+| `admit_kbps` | What the link would carry with all its viewers at the minimum |
+| `needed_kbps` | What it would carry if no link were ever full, just after the last viewer who crosses it reaches their goal |
+| `short_kbps` | The need less the link's capacity, or 0 if the capacity covers it |
+| `set_by` | That last viewer's group, whose target is the one that costs. With no viewers it's "-", or null in JSON |
+| `viewers` | The total of the plan's groups |
+| `refused` | How many of them are refused under today's capacities |
+| `below_goal` | How many are admitted today with a ceiling below their own group's goal |
+
+Give every link at least its need, and every viewer gets their goal or better. A need is often more
+than viewers times rate, because it includes every upgrade that's due earlier, even past someone's
+goal. Above, 28,000 viewers at 720p would be 70,000,000 kbps on core, but city-tv's 8,000 premium
+viewers go up to 1080p before any basic viewer gets 720p.
+
+**A link can be short though nobody misses a goal today.** The need relies on neither of these:
+
+- Scraps happen to fit. A link has no room for a heavier plan's large step, and what's left is
+  enough for someone else's small one. With a little more capacity the large step fits, and takes
+  that room, so a larger link that's still below its need can make a viewer miss their goal.
+- Another link holds a heavier plan back. Once that link is enlarged, those viewers take their
+  upgrades first on this one too.
+
 ## The library
 
 Add it to your own Stet project with `stet add DIR streaming/shares`, where DIR is this folder and
@@ -56,7 +97,12 @@ fn main() {
 ```
 
 `allocate` fails with a `Mistake` if there are no qualities, two qualities have the same rate, a name
-is repeated or unknown, or a group lists a link twice.
+is repeated or unknown, or a group lists a link twice. An unknown target counts, even on a plan that
+no group has.
+
+`needs_of(scenario)` returns the figures that `--needs` prints. It fails for the same mistakes, and
+also if a figure would pass 9,223,372,036,854,775,807. That `Mistake` names the first such link, or
+else the first such plan, and the scenario can still be allocated.
 
 ## The policy
 

@@ -138,6 +138,9 @@ pub data PlanShortfall {
 // The links and the plans are in the scenario's order.
 pub data Needs { links: List<LinkNeed>, plans: List<PlanShortfall> }
 
+Needs is Json
+LinkNeed is Json { writes_null = true }
+
 // Works out the capacity that each link needs for every viewer to reach their goal, and who misses
 // theirs today. It fails with a `Mistake` if the scenario has one, or if a figure is too large.
 pub fn needs_of(scenario: Scenario) -> Needs fails Mistake {

@@ -1,25 +1,32 @@
-// shares [--json] [FILE]
+// shares [--needs] [--json] [FILE]
 //
-// Reads a scenario as JSON, passes it to the library, and prints the allocation.
+// Reads a scenario as JSON, passes it to the library, and prints the allocation or the needs.
 import cli
 import io
 import json
-import shares { Scenario, allocate }
+import shares { Scenario, allocate, needs_of }
 import system
 import ./report
 
 // Shares congested links among groups of viewers, and prints each group's quality ceilings.
 data Options {
   file: cli.FileOrDash?,  // the scenario, as JSON. The default is standard input
+  needs: Bool,            // print the capacity that each link needs, in place of the allocation
   as_json: Bool,          // print JSON in place of tables
 }
 
 Options is cli.Cli { file as "FILE", as_json as "--json" }
 
 // Reading is strict, because a misspelled "device_limit" would otherwise lift the limit unnoticed.
-fn answer(input: [u8], as_json: Bool) -> Text {
-  allocation = allocate(json.decode_strict<Scenario>(input))
-  if as_json { "{json.encode(allocation)}\n" } else { report.tables(allocation) }
+fn answer(input: [u8], options: Options) -> Text {
+  scenario = json.decode_strict<Scenario>(input)
+  if options.needs {
+    needs = needs_of(scenario)
+    return if options.as_json { "{json.encode(needs)}\n" } else { report.need_tables(needs) }
+  }
+
+  allocation = allocate(scenario)
+  if options.as_json { "{json.encode(allocation)}\n" } else { report.tables(allocation) }
 }
 
 // Prints the message on standard error, with any control characters escaped, and returns the code.
@@ -33,7 +40,7 @@ fn main() -> u8 {
     return report_error(2, "{e}")
   }
 
-  output = answer(input, options.as_json) catch e { return report_error(1, "{e}") }
+  output = answer(input, options) catch e { return report_error(1, "{e}") }
   io.with_stdout(printer => printer(output)) catch e {
     return report_error(3, "the output is incomplete: {e}")
   }

@@ -2,6 +2,7 @@
 import server/scenarios { CommandResult, run_command, start_command }
 
 const example: Str = embed "../../examples/final.json"
+const with_targets: Str = embed "../../examples/targets.json"
 
 fn with_tool(scene: fn()) {
   scenarios.run(main, autostart: false, files: [("final.json", example)], scene)
@@ -51,8 +52,10 @@ test "--json prints the same fields as the library returns" with scenarios {
 }
 
 fn expect_rejected(good: Str, bad: Str, message: Str) {
-  expect run_command("", input: tiny.replace(good, bad))
-    == CommandResult { exit_code: 1, stderr: "shares: {message}\n" }
+  for arguments in ["", "--needs"] {
+    expect run_command(arguments, input: tiny.replace(good, bad))
+      == CommandResult { exit_code: 1, stderr: "shares: {message}\n" }
+  }
 }
 
 test "a scenario with a mistake is rejected with 1, and the message says where" with scenarios {
@@ -71,8 +74,7 @@ test "a scenario with a mistake is rejected with 1, and the message says where" 
 
 test "a target is accepted, unless it's not a quality" with scenarios {
   with_tool(() => {
-    targeted = example.replace(`"weight"`, `"target": "720p", "weight"`)
-    expect run_command("", input: targeted) == CommandResult { stdout: example_tables }
+    expect run_command("", input: with_targets) == CommandResult { stdout: example_tables }
     unknown = "the target '8k' isn't one of the qualities"
     expect_rejected(`"weight"`, `"target": "8k", "weight"`, "plan 'basic': {unknown}")
     expect_rejected("3,", `3, "target": "8k",`, "group 'far': {unknown}")
@@ -129,6 +131,8 @@ test "a name can't send control characters to the terminal" with scenarios {
   with_tool(() => {
     printed = run_command("", input: tiny.replace("far", `\u001b[2J`))
     expect printed.exit_code == 0 and not printed.stdout.has(27)
+    needs = run_command("--needs", input: tiny.replace("far", `\u001b[2J`))
+    expect needs.exit_code == 0 and not needs.stdout.has(27)
     rejected = run_command("", input: tiny.replace(`["core"]`, `["\u001b[2J"]`))
     expect rejected.exit_code == 1 and not rejected.stderr.has(27)
   })
@@ -148,5 +152,65 @@ test "a reader that goes away ends the tool with 141" with scenarios {
     process = start_command("final.json")
     process.close_output()
     expect process.wait_for_exit(1m) == 141
+  })
+}
+
+const example_needs = """
+  link    admit kbps  needed kbps  short kbps  set by
+  core    22,400,000   90,000,000           0  city-web
+  city    20,000,000   82,500,000           0  city-web
+  island   2,400,000    7,500,000   5,500,000  island
+
+  plan     viewers  refused  below goal
+  basic     15,000      500       2,500
+  premium   13,000        0           0
+
+  """
+
+test "--needs says what to order, and with that nobody misses their goal" with scenarios {
+  ordered = with_targets
+    .replace("100000000}", "90000000}")
+    .replace("120000000}", "82500000}")
+    .replace(" 2000000}", " 7500000}")
+  with_tool(() => {
+    expect run_command("--needs", input: with_targets) == CommandResult { stdout: example_needs }
+    expect run_command("--needs", input: ordered).stdout
+      == example_needs
+        .replace("   5,500,000", "           0")
+        .replace("500       2,500", "  0           0")
+  })
+}
+
+test "--needs --json, where there are no targets" with scenarios {
+  stdout = `{"links":[{"name":"core","admit_kbps":22400000,"needed_kbps":22400000,`
+    + `"short_kbps":0,"set_by":"city-web"},`
+    + `{"name":"city","admit_kbps":20000000,"needed_kbps":20000000,`
+    + `"short_kbps":0,"set_by":"city-web"},`
+    + `{"name":"island","admit_kbps":2400000,"needed_kbps":2400000,`
+    + `"short_kbps":400000,"set_by":"island"}],`
+    + `"plans":[{"name":"basic","viewers":15000,"refused":500,"below_goal":0},`
+    + `{"name":"premium","viewers":13000,"refused":0,"below_goal":0}]}`
+    + "\n"
+  with_tool(() => {
+    expect run_command("--needs --json final.json") == CommandResult { stdout }
+  })
+}
+
+test "a link that no viewer crosses has its need set by nobody" with scenarios {
+  input = tiny.replace(`["core"]`, "[]")
+  with_tool(() => {
+    expect run_command("--needs", input: input).stdout
+      .contains("core           0            0           0  -\n")
+    expect run_command("--needs --json", input: input).stdout
+      .contains(`{"name":"core","admit_kbps":0,"needed_kbps":0,"short_kbps":0,"set_by":null}`)
+  })
+}
+
+test "a need that's too large is rejected with 1, but only if it's asked for" with scenarios {
+  input = tiny.replace("3,", "922337203685477581,")
+  stderr = "shares: link 'core': a figure would pass 9,223,372,036,854,775,807\n"
+  with_tool(() => {
+    expect run_command("--needs", input: input) == CommandResult { exit_code: 1, stderr }
+    expect run_command("", input: input).stdout.contains("2 at sd")
   })
 }

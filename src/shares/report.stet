@@ -1,5 +1,5 @@
-// Writes an allocation as two tables for a person to read.
-import shares { Allocation, LinkLoad, Share }
+// Writes an allocation, or the needs, as two tables for a person to read.
+import shares { Allocation, LinkLoad, LinkNeed, Needs, PlanShortfall, Share }
 import unicode
 
 pub fn tables(allocation: Allocation) -> Text {
@@ -28,4 +28,35 @@ fn link_table(loads: [LinkLoad]) -> Text {
   }
 
   unicode.format_table(rows, [:left, :right, :right])
+}
+
+pub fn need_tables(needs: Needs) -> Text { "{need_table(needs.links)}\n{plan_table(needs.plans)}" }
+
+fn need_table(links: [LinkNeed]) -> Text {
+  var rows: List<List<Text>> = [["link", "admit kbps", "needed kbps", "short kbps", "set by"]]
+  for link in links {
+    rows.push([
+      link.name,
+      link.admit_kbps.with_commas(),
+      link.needed_kbps.with_commas(),
+      link.short_kbps.with_commas(),
+      link.set_by else "-",
+    ])
+  }
+
+  unicode.format_table(rows, [:left, :right, :right, :right])
+}
+
+fn plan_table(plans: [PlanShortfall]) -> Text {
+  var rows: List<List<Text>> = [["plan", "viewers", "refused", "below goal"]]
+  for plan in plans {
+    rows.push([
+      plan.name,
+      plan.viewers.with_commas(),
+      plan.refused.with_commas(),
+      plan.below_goal.with_commas(),
+    ])
+  }
+
+  unicode.format_table(rows, [:left, :right, :right, :right])
 }
