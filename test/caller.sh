@@ -26,14 +26,14 @@ expect_output '7 at sd
 # of their own on the library's.
 cat > src/main.stet <<'END'
 import streaming/shares {
-  Allocation, Ceiling, Group, Kbps, Kind, Link, LinkLoad, Mistake, Plan, Quality, Rate, Scenario,
-  Share, Viewers, Weight, allocate,
+  Allocation, Ceiling, Group, Kbps, Kind, Link, LinkLoad, LinkNeed, Mistake, Needs, Plan,
+  PlanShortfall, Quality, Rate, Scenario, Share, Viewers, Weight, allocate, needs_of,
 }
 
 fn event(viewers: Viewers, kbps: Rate, weight: Weight, capacity_kbps: Kbps) -> Scenario {
   Scenario {
     qualities: [Quality { name: "sd", kbps }],
-    plans: [Plan { name: "basic", weight }],
+    plans: [Plan { name: "basic", weight, target: "sd" }],
     links: [Link { name: "core", capacity_kbps }],
     groups: [Group { name: "town", viewers, links: ["core"], plan: "basic" }],
   }
@@ -59,6 +59,10 @@ fn main() {
   ceiling: Ceiling = share.ceilings[0]
   load: LinkLoad = allocation.links[0]
   Console.print("{share.refused} refused, {ceiling.viewers} admitted, {load.spare_kbps} spare")
+  needs: Needs = needs_of(scenario)
+  need: LinkNeed = needs.links[0]
+  shortfall: PlanShortfall = needs.plans[0]
+  Console.print("{need.short_kbps} short, for {shortfall.refused} of {shortfall.viewers}")
   _ = allocate(Scenario { ..scenario, plans: [] }) catch mistake {
     Console.print("{missing_kind(mistake)?.name else "-"}: {mistake}")
   }
@@ -66,6 +70,7 @@ fn main() {
 END
 
 expect_output "1 refused, 2 admitted, 5 spare
+5 short, for 1 of 3
 plan: group 'town': there is no plan named 'basic'"
 
 # The library's proofs are made again in the caller's project, and have to hold there too.

@@ -136,14 +136,51 @@ def last_room(moves, spare):
     return places
 
 
-def run(title, scenario):
+def check_needs(scenario):
+    """Orders just what's needed, and then a kilobit less of the core, which everyone crosses."""
+    rng = random.Random(0)
+    for each in scenario["plans"] + scenario["groups"][::3]:
+        each["target"] = f"q{rng.choice(RATES[:5])}"
+
+    needs = ask("  its needs", scenario, "--needs")["links"]
+    for link, need in zip(scenario["links"], needs, strict=True):
+        link["capacity_kbps"] = need["needed_kbps"]
+    assert missed_goals(scenario, ask("  with what's needed", scenario)) == []
+
+    for link, need in zip(scenario["links"], needs):
+        link["capacity_kbps"] = need["needed_kbps"] - 1 if link["name"] == "core" else 2**63 - 1
+    assert needs[0]["name"] == "core"
+    assert missed_goals(scenario, ask("  a kilobit short", scenario)) == [(needs[0]["set_by"], 1)]
+
+
+def missed_goals(scenario, allocation):
+    """The groups that have viewers refused or below their goal, and how many."""
+    targets = {plan["name"]: plan["target"] for plan in scenario["plans"]}
+    missed = []
+    for group, share in zip(scenario["groups"], allocation["groups"], strict=True):
+        target = group.get("target", targets[group["plan"]])
+        goal = min(int(target[1:]), int(group["device_limit"][1:]))
+        happy = sum(each["viewers"] for each in share["ceilings"] if each["kbps"] >= goal)
+        if happy < group["viewers"]:
+            missed.append((group["name"], group["viewers"] - happy))
+
+    return missed
+
+
+def ask(title, scenario, *options):
     text = json.dumps(scenario).encode()
     start = time.monotonic()
-    printed = subprocess.check_output([os.environ["PROGRAM"], "--json"], input=text, timeout=120)
+    command = [os.environ["PROGRAM"], "--json", *options]
+    printed = subprocess.check_output(command, input=text, timeout=120)
     print(f"{title}: {time.monotonic() - start:.1f} s")
-    allocation = json.loads(printed)
+    return json.loads(printed)
+
+
+def run(title, scenario):
+    allocation = ask(title, scenario)
     check_rules(scenario, allocation)
     check_turns(scenario, allocation)
+    check_needs(scenario)
 
 
 run("100 million viewers", event(1, 10_000, 3, (1, 2000), 2500))

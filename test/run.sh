@@ -35,6 +35,9 @@ expect_text out '2 at sd, 1 at hd'
 expect_exit 0 "$PROGRAM" --json < scenario.json
 expect_text out '{"name":"core","used_kbps":50,"spare_kbps":5}'
 
+expect_exit 0 "$PROGRAM" --needs --json scenario.json
+expect_text out '{"name":"core","admit_kbps":30,"needed_kbps":30,"short_kbps":0,"set_by":"town"}'
+
 echo '{' > cut.json
 expect_exit 1 "$PROGRAM" cut.json
 expect_text err 'ends too soon'
