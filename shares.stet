@@ -5,21 +5,26 @@ pub module
 
 import json { Json }
 import ./src/ladder {
-  Audience, Network, Outcome, Placement, base_load, blocks, climb, has_admitted_first,
+  Audience, Network, Outcome, Placement, Step, base_load, blocks, climb, has_admitted_first,
   is_consistent, is_ladder, is_lowest, is_settled, is_valid, load, traffic, had_turn,
   has_kept_turns, load_after, next_move, reached, traffic_after, was_full,
 }
 import ./src/links { crosses }
-import ./src/needs { groups_by_link, last_goal, traffic_through }
+import ./src/need_rules
+import ./src/needs {
+  all_moves, are_goals, groups_by_link, is_last_of, is_user, last_goal, last_move, lists_users,
+  traffic_below, traffic_through,
+}
 import ./src/rules { rises }
 import ./src/scenario {
-  are_rates_of, describes, goals_of, groups_by_plan, is_permitted, is_well_formed, network_of,
-  stands_for,
+  are_rates_of, describes, goal_rank, lists_members, goals_of, groups_by_plan, is_permitted,
+  is_well_formed, network_of, stands_for,
 }
+import ./src/sums { sum_is_no_more, sum_of_terms }
 import ./src/turns { is_due_before, made_after }
 import ./src/units
 
-part src/proofs/allocation, src/proofs/fairness, src/proofs/harm
+part src/proofs/allocation, src/proofs/fairness, src/proofs/figures, src/proofs/harm
 
 // What a caller describes, and why it may be rejected.
 pub type Scenario = scenario.Scenario
@@ -144,12 +149,29 @@ LinkNeed is Json { writes_null = true }
 // Works out the capacity that each link needs for every viewer to reach their goal, and who misses
 // theirs today. It fails with a `Mistake` if the scenario has one, or if a figure is too large.
 pub fn needs_of(scenario: Scenario) -> Needs fails Mistake {
+  claim terminates
+  claim never panics except ["deep recursion"]  // As for `allocate`.
+  claim succeeds
+    == (is_well_formed(scenario) and need_rules.all_figures_fit(scenario, scenario.ladder()))
+  claim if succeeds {
+    need_rules.sizes_every_link(scenario, scenario.ladder(), result.links)
+  }
+
+  claim if succeeds {
+    need_rules.counts_every_plan(scenario, scenario.ladder(), allocate(scenario), result.plans)
+  }
+
   network = network_of(scenario)
   goals = goals_of(scenario, network)
   by_link = groups_by_link(network)
   var links = List<LinkNeed>()
-  for at, link in scenario.links {
-    links.push(need_of(link, by_link[at], scenario, network, goals))
+  for at in 0..scenario.links.size {
+    invariant links.size == at and every done in 0..at {
+      need_rules.sizes_link(scenario, scenario.ladder(), scenario.links[done], links[done])
+        and need_rules.link_fits(scenario, scenario.ladder(), scenario.links[done].name)
+    }
+
+    links.push(need_of(at, by_link[at], scenario, network, goals))
   }
 
   shares = allocate(scenario).groups
@@ -157,6 +179,10 @@ pub fn needs_of(scenario: Scenario) -> Needs fails Mistake {
   by_plan = groups_by_plan(scenario)
   var plans = List<PlanShortfall>()
   for at, plan in scenario.plans {
+    invariant plans.size == at and every done in 0..at {
+      need_rules.counts_plan(scenario, scenario.ladder(), shares, scenario.plans[done], plans[done])
+    }
+
     plans.push(shortfall_of(plan, by_plan[at], scenario, shares, goal_rates))
   }
 
@@ -164,23 +190,45 @@ pub fn needs_of(scenario: Scenario) -> Needs fails Mistake {
 }
 
 fn need_of(
-  link: Link,
+  link: Size,
   groups: [Size],
   scenario: Scenario,
   network: Network,
   goals: [Size],
 ) -> LinkNeed {
-  name = link.name
-  last = last_goal(network, goals, groups)
-    else return LinkNeed { name, admit_kbps: 0, needed_kbps: 0, short_kbps: 0, set_by: none }
+  spec ladder = scenario.ladder()
+  proved require is_mapped(scenario, ladder, network, goals), link < scenario.links.size
+  proved require lists_users(groups, network, link, network.groups.size)
+  claim succeeds == need_rules.link_fits(scenario, ladder, scenario.links[link].name)
+  claim if succeeds {
+    need_rules.sizes_link(scenario, ladder, scenario.links[link], result)
+  }
 
+  name = scenario.links[link].name
   at_minimum = groups.map(at => i128(network.groups[at].viewers) * network.rates[1])
-  needed_kbps = total(:link, name, groups.map(at => traffic_through(network, at, last)))
+  proof users_carry_over(scenario, ladder, network, link)
+  proof admission_carries_over(scenario, ladder, network, link, groups, at_minimum)
+  admit_kbps = total(:link, name, at_minimum)
+  last = last_goal(network, goals, groups)
+    else return LinkNeed { name, admit_kbps, needed_kbps: 0, short_kbps: 0, set_by: none }
+
+  traffic = groups.map(at => traffic_through(network, at, last))
+  proof last_carries_over(scenario, ladder, network, goals, link, groups, last)
+  proof need_carries_over(
+    scenario,
+    ladder,
+    network,
+    link,
+    groups,
+    last_move(network, last),
+    traffic,
+  )
+  needed_kbps = total(:link, name, traffic)
   LinkNeed {
     name,
-    admit_kbps: total(:link, name, at_minimum),
+    admit_kbps,
     needed_kbps,
-    short_kbps: max(needed_kbps - link.capacity_kbps, 0),
+    short_kbps: max(needed_kbps - scenario.links[link].capacity_kbps, 0),
     set_by: scenario.groups[last.group].name,
   }
 }
@@ -192,22 +240,46 @@ fn shortfall_of(
   shares: [Share],
   goal_rates: [Kbps],
 ) -> PlanShortfall {
-  // The other figures count some of these viewers, so they fit if this one does.
-  viewers = total(:plan, plan.name, groups.map(at => i128(scenario.groups[at].viewers)))
+  spec ladder = scenario.ladder()
+  proved require lists_members(groups, scenario, plan.name, scenario.groups.size), ladder.size > 0
+  proved require shares.size == goal_rates.size == scenario.groups.size
+  proved require every at, group in scenario.groups {
+    goal_rates[at] == ladder[goal_rank(scenario, ladder, group)].kbps
+      and shares[at].refused + rules.admitted(shares[at]) == group.viewers
+  }
+
+  claim succeeds == (need_rules.plan_viewers(scenario, plan.name) <= Int.max_value())
+  claim if succeeds {
+    need_rules.counts_plan(scenario, ladder, shares, plan, result)
+  }
+
+  sizes = groups.map(at => i128(scenario.groups[at].viewers))
+  refused = groups.map(at => i128(shares[at].refused))
+  below_goal = groups.map(at => i128(viewers_below(shares[at], goal_rates[at])))
+  proof plan_carries_over(scenario, ladder, shares, plan.name, groups, sizes, refused, below_goal)
+  proof sum_is_no_more(refused, sizes)
+  proof sum_is_no_more(below_goal, sizes)
   PlanShortfall {
     name: plan.name,
-    viewers,
-    refused: groups.sum(at => shares[at].refused),
-    below_goal: groups.sum(at => viewers_below(shares[at], goal_rates[at])),
+    viewers: total(:plan, plan.name, sizes),
+    refused: total(:plan, plan.name, refused),
+    below_goal: total(:plan, plan.name, below_goal),
   }
 }
 
 fn viewers_below(share: Share, kbps: Kbps) -> Viewers {
+  proved require rules.admitted(share) <= Int.max_value()
+  claim result == need_rules.admitted_below(share, kbps) <= rules.admitted(share)
+
   share.ceilings.sum(ceiling => if ceiling.kbps < kbps { ceiling.viewers } else { 0 })
 }
 
 // Adds up one of the figures of a link or a plan.
 fn total(kind: Kind, name: Str, terms: [i128]) -> Int {
+  proved require every term in terms { term >= 0 }
+  claim succeeds == (terms.sum() <= Int.max_value())
+  claim if succeeds { result == terms.sum() and result >= 0 }
+
   var sum = 0
   for term in terms {
     if term > Int.max_value() - sum { fail Mistake.too_large(kind, name) }

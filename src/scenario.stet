@@ -109,6 +109,16 @@ pub spec fn is_permitted(scenario: Scenario, group: Group, kbps: Int) -> Bool {
   }
 }
 
+// Where a group's goal is on the ladder. It's the group's own target, or else its plan's, or else
+// the minimum, and is never above its device limit.
+pub spec fn goal_rank(scenario: Scenario, ladder: [Quality], group: Group) -> Int {
+  claim 0 <= result < max(ladder.size, 1)
+
+  target = group.target else scenario.plans.first_where(plan => plan.name == group.plan)?.target
+  wanted = ladder.find_where(quality => target == quality.name) else 0
+  min(wanted, ladder.find_where(quality => group.device_limit == quality.name) else wanted)
+}
+
 // The qualities from the minimum up. The one at position `n` is level `n + 1` of the Network.
 pub fn Scenario.ladder(self) -> List<Quality> {
   claim is_permutation(result, @qualities)
@@ -155,18 +165,28 @@ pub fn network_of(scenario: Scenario) -> Network {
     groups.push(Audience { viewers: group.viewers, route, weight, top })
   }
 
-  for plan in scenario.plans { check_target(qualities, :plan, plan.name, plan.target) }
-  for group in scenario.groups { check_target(qualities, :group, group.name, group.target) }
-
+  check_targets(scenario)
   Network { rates, capacities: scenario.links.map(link => link.capacity_kbps), groups }
 }
 
 // The level that each group is meant to reach.
 pub fn goals_of(scenario: Scenario, network: Network) -> List<Size> {
-  qualities = positions(:quality, scenario.ladder().map(quality => quality.name))
+  proved require is_well_formed(scenario), is_valid(network)
+  proved require describes(network, scenario, scenario.ladder())
+  claim succeeds and result.size == scenario.groups.size
+  claim if succeeds {
+    every at in 0..result.size {
+      result[at] == goal_rank(scenario, scenario.ladder(), scenario.groups[at]) + 1
+        and result[at] <= network.groups[at].top
+    }
+  }
+
+  ladder = scenario.ladder()
+  qualities = positions(:quality, ladder.map(quality => quality.name))
   plans = positions(:plan, scenario.plans.map(plan => plan.name))
   List<Size>.filled_by(scenario.groups.size, at => {
     group = scenario.groups[at]
+    proof limit_is_top(network, scenario, ladder, at)
     match group.target else scenario.plans[plans[group.plan]].target {
       some(name) => min(qualities[name] + 1, network.groups[at].top)
       none => 1
@@ -176,9 +196,25 @@ pub fn goals_of(scenario: Scenario, network: Network) -> List<Size> {
 
 // For each plan, the positions of its groups.
 pub fn groups_by_plan(scenario: Scenario) -> List<List<Size>> {
+  proved require is_well_formed(scenario)
+  claim succeeds and result.size == scenario.plans.size
+  claim if succeeds {
+    every at, plan in scenario.plans {
+      lists_members(result[at], scenario, plan.name, scenario.groups.size)
+    }
+  }
+
   plans = positions(:plan, scenario.plans.map(plan => plan.name))
   var by_plan = List.filled(scenario.plans.size, List<Size>())
-  for at, group in scenario.groups { by_plan[plans[group.plan]].push(at) }
+  for at, group in scenario.groups {
+    invariant by_plan.size == scenario.plans.size
+    invariant every each, plan in scenario.plans {
+      lists_members(by_plan[each], scenario, plan.name, at)
+    }
+
+    by_plan[plans[group.plan]].push(at)
+  }
+
   by_plan
 }
 
@@ -222,7 +258,15 @@ fn look_up(known: Map<Text, Size>, kind: Kind, name: Str, group: Group) -> Size 
   known.get(name) else fail Mistake.unknown_name(group.name, kind, name)
 }
 
-fn check_target(qualities: Map<Text, Size>, kind: Kind, name: Str, target: Text?) {
+fn check_targets(scenario: Scenario) {
+  claim succeeds == has_known_targets(scenario)
+
+  qualities = Set.of(scenario.qualities.map(quality => quality.name))
+  for plan in scenario.plans { check_target(qualities, :plan, plan.name, plan.target) }
+  for group in scenario.groups { check_target(qualities, :group, group.name, group.target) }
+}
+
+fn check_target(qualities: Set<Text>, kind: Kind, name: Str, target: Text?) {
   if target is some(quality) and not qualities.has(quality) {
     fail Mistake.unknown_target(kind, name, quality)
   }

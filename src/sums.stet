@@ -16,3 +16,23 @@ pub proof fn sum_at_positions(values: [Int], positions: [Size]) {
     sum_at_positions(rest, positions[..last])
   }
 }
+
+// The same, for terms that the code has listed.
+pub proof fn sum_of_terms(values: [Int], positions: [Size], terms: [i128]) {
+  require terms.size == positions.size
+  require every j in 0..positions.size {
+    positions[j] < values.size
+      and terms[j] == values[positions[j]]
+      and every i in 0..j { positions[i] < positions[j] }
+  }
+
+  require every at in 0..values.size { values[at] == 0 or positions.any(each => each == at) }
+  claim values.sum() == terms.sum()
+
+  sum_at_positions(values, positions)
+}
+
+pub proof fn sum_is_no_more(parts: [i128], wholes: [i128]) {
+  require parts.size == wholes.size, every at in 0..parts.size { parts[at] <= wholes[at] }
+  claim parts.sum() <= wholes.sum()
+}

@@ -1,5 +1,7 @@
 // The order in which viewers are due to move up, as the claims state it. None of this runs.
 
+part proofs/order
+
 // One viewer's move up one step. Being admitted is the first step.
 pub spec data Move {
   kbps: Int,     // The rate that an upgrade leads to. It's 0 for admission, whatever the quality.
@@ -30,3 +32,6 @@ pub spec fn made_after(move: Move, next: Move) -> Int {
 
   range_list(0, next.served).count(served => is_due_before(move, Move { ..next, served }))
 }
+
+// And this is how many were due no later than it, which counts `move` itself.
+pub spec fn made_through(move: Move, next: Move) -> Int { next.served - made_after(move, next) }

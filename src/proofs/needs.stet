@@ -1,0 +1,129 @@
+// Why the shortcuts of needs.stet follow the order in turns.stet.
+part of needs
+
+// Who uses a link
+
+pub spec fn is_user(network: Network, at: Int, link: Int) -> Bool {
+  0 <= at < network.groups.size
+    and network.groups[at].viewers > 0
+    and crosses(network.groups[at].route, link)
+}
+
+// The positions are those of the link's users among the first `count` groups, once each.
+pub spec fn lists_users(positions: [Size], network: Network, link: Int, count: Int) -> Bool {
+  positions.size <= count
+    and (every j in 0..positions.size {
+      positions[j] < count
+        and is_user(network, positions[j], link)
+        and every i in 0..j { positions[i] < positions[j] }
+    })
+    and every at in 0..count {
+      not is_user(network, at, link) or positions.any(each => each == at)
+    }
+}
+
+// Steps as moves
+
+pub spec fn are_goals(network: Network, goals: [Size]) -> Bool {
+  goals.size == network.groups.size
+    and every at in 0..goals.size { 1 <= goals[at] <= network.groups[at].top }
+}
+
+// The step is one that some viewers take.
+pub spec fn is_step(network: Network, step: Step) -> Bool {
+  step.group < network.groups.size
+    and network.groups[step.group].viewers > 0
+    and 1 <= step.level < network.rates.size
+}
+
+// Where a group's moves up to a level end, if all its viewers make them.
+pub spec fn all_moves(network: Network, group: Int, level: Int) -> Move {
+  require 0 <= group < network.groups.size, 1 <= level < network.rates.size
+
+  viewers = network.groups[group].viewers
+  kbps = if level == 1 { 0 } else { network.rates[level] }
+  Move { kbps, weight: network.groups[group].weight, waiting: viewers, served: viewers, group }
+}
+
+pub spec fn last_move(network: Network, step: Step) -> Move {
+  require is_step(network, step)
+
+  all = all_moves(network, step.group, step.level)
+  Move { ..all, served: all.served - 1 }
+}
+
+// What a group streams because of its moves to levels below `end` that were due no later than this.
+pub spec fn traffic_below(network: Network, group: Int, move: Move, end: Int) -> Int {
+  require 0 <= group < network.groups.size, end <= network.rates.size
+
+  range_list(1, end).sum(level => {
+    made_through(move, all_moves(network, group, level))
+      * (network.rates[level] - network.rates[level - 1])
+  })
+}
+
+// None of the groups has a viewer who reaches their goal after `last` ends.
+pub spec fn is_last_of(last: Step?, network: Network, goals: [Size], groups: [Size]) -> Bool {
+  step = last else return groups.is_empty()
+  groups.has(step.group)
+    and step.group < goals.size
+    and step.level == goals[step.group]
+    and is_step(network, step)
+    and every group in groups {
+      group < goals.size
+        and is_step(network, Step { group, level: goals[group] })
+        and not is_due_before(
+          last_move(network, step),
+          last_move(network, Step { group, level: goals[group] }),
+        )
+    }
+}
+
+proof fn stays_last(network: Network, goals: [Size], groups: [Size], last: Step?, step: Step) {
+  require is_valid(network), is_last_of(last, network, goals, groups), is_step(network, step)
+  require if last is some(other) {
+    not is_due_before(last_move(network, step), last_move(network, other))
+  }
+
+  claim every group in groups {
+    not is_due_before(
+      last_move(network, step),
+      last_move(network, Step { group, level: goals[group] }),
+    )
+  } by {
+    if last is some(other) {
+      turns.moves_are_ordered(
+        last_move(network, step),
+        last_move(network, other),
+        last_move(network, Step { group, level: goals[group] }),
+      )
+    }
+  }
+}
+
+// How many of a step's moves are due after a group's last viewer.
+proof fn last_is_counted(last: Move, all: Move) {
+  require last.waiting >= 1, last.served == last.waiting - 1, all.served == all.waiting >= 1
+
+  spec in_tie = if all.group <= last.group {
+    (all.waiting - 1) / last.waiting
+  } else {
+    all.waiting / last.waiting
+  }
+
+  spec later = if has_earlier_turn(all, last) {
+    0
+  } else if has_earlier_turn(last, all) {
+    all.served
+  } else {
+    in_tie
+  }
+
+  claim made_after(last, all) == later, 0 <= in_tie <= all.served
+
+  prove every served in 0..all.served {
+    is_due_before(last, Move { ..all, served }) == (served >= all.served - later)
+  }
+
+  turns.last_ones_are_after(last, all, later)
+}
