@@ -36,3 +36,9 @@ pub proof fn sum_is_no_more(parts: [i128], wholes: [i128]) {
   require parts.size == wholes.size, every at in 0..parts.size { parts[at] <= wholes[at] }
   claim parts.sum() <= wholes.sum()
 }
+
+// If no term shrinks, the sum grows by as much as any one term does.
+pub proof fn sum_grows(before: [Int], after: [Int], at: Int) {
+  require 0 <= at < before.size == after.size, every i in 0..before.size { before[i] <= after[i] }
+  claim after.sum() - before.sum() >= after[at] - before[at]
+}

@@ -42,3 +42,42 @@ pub proof fn last_ones_are_after(move: Move, next: Move, later: Int) {
     each => each >= next.served - later,
   )
 }
+
+// The moves of a step that are due no later than `move` are its first ones.
+pub proof fn first_ones_are_through(move: Move, next: Move, served: Int) {
+  require move.waiting >= 1, 0 <= served < next.served
+  decreases next.served
+  claim (served < made_through(move, next)) == not is_due_before(move, Move { ..next, served })
+
+  last = next.served - 1
+  fewer = Move { ..next, served: last }
+  prove made_after(move, next) == made_after(move, fewer) + Int(is_due_before(move, fewer))
+  if served < last { first_ones_are_through(move, fewer, served) }
+  if last > 0 { first_ones_are_through(move, fewer, last - 1) }
+}
+
+pub proof fn more_are_through_later(move: Move, later: Move, all: Move) {
+  require is_real(move), is_real(later), not is_due_before(later, move)
+  require all.kbps >= 0, all.weight >= 1, 0 <= all.served <= all.waiting
+  claim made_through(move, all) <= made_through(later, all)
+
+  served = made_through(move, all) - 1
+  if served >= 0 {
+    first_ones_are_through(move, all, served)
+    moves_are_ordered(later, move, Move { ..all, served })
+    first_ones_are_through(later, all, served)
+  }
+}
+
+// With fewer of a group waiting, each of its moves is a larger share, and so is due no sooner.
+pub proof fn freezing_only_delays(move: Move, next: Move, all: Move) {
+  require is_real(move), all == Move { ..next, waiting: all.waiting, served: all.waiting }
+  require 0 <= next.served <= next.waiting <= all.waiting
+  claim made_through(move, next) <= made_through(move, all)
+
+  served = made_through(move, next) - 1
+  if served >= 0 {
+    first_ones_are_through(move, next, served)
+    first_ones_are_through(move, all, served)
+  }
+}

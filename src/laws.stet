@@ -1,0 +1,55 @@
+// The rules that compare one call of the library with another. None of this runs.
+import ../shares { Allocation, Ceiling, LinkNeed, allocate, needs_of }
+import ./need_rules {
+  free_moves, goal_move, has_viewers_on, is_last, kbps_through, raised_through, sizes_link,
+  streamed_through,
+}
+import ./rules { next_move, rises, step_kbps, viewers_from }
+import ./scenario { Link, Quality, Scenario, goal_rank, is_permitted, is_well_formed }
+import ./sums { sum_grows }
+import ./turns { Move, is_due_before, is_real, made_after, made_through }
+
+part proofs/loads, proofs/goals
+
+// If every link has at least its need, every viewer gets their goal or better.
+pub proof fn needs_are_enough(today: Scenario, ordered: Scenario) {
+  require differ_only_in_capacities(today, ordered)
+  claim if needs_of(today) returns needs {
+    if (every at, link in ordered.links { link.capacity_kbps >= needs.links[at].needed_kbps }) {
+      meets_every_goal(ordered, ordered.ladder(), allocate(ordered))
+    }
+  }
+
+  if needs_of(today) returns needs {
+    if (every at, link in ordered.links { link.capacity_kbps >= needs.links[at].needed_kbps }) {
+      stays_well_formed(today, ordered)
+      event = Event { scenario: ordered, ladder: ordered.ladder(), allocation: allocate(ordered) }
+      prove every at, link in ordered.links {
+        is_need(event, link.name, needs.links[at].needed_kbps)
+      } by {
+        need_carries_over(today, event, at, needs.links[at])
+      }
+
+      goals_are_met(event, needs.links.map(need => need.needed_kbps))
+    }
+  }
+}
+
+pub spec fn differ_only_in_capacities(a: Scenario, b: Scenario) -> Bool {
+  a.qualities == b.qualities
+    and a.plans == b.plans
+    and a.groups == b.groups
+    and a.links.map(link => link.name) == b.links.map(link => link.name)
+}
+
+pub spec fn meets_every_goal(
+  scenario: Scenario,
+  ladder: [Quality],
+  allocation: Allocation,
+) -> Bool {
+  ladder.size > 0 and rules.lines_up(scenario, allocation) and every at, group in scenario.groups {
+    allocation.groups[at].refused == 0 and every ceiling in allocation.groups[at].ceilings {
+      ceiling.kbps >= ladder[goal_rank(scenario, ladder, group)].kbps
+    }
+  }
+}
