@@ -9,7 +9,7 @@ import ./scenario { Link, Quality, Scenario, goal_rank, is_permitted, is_well_fo
 import ./sums { sum_grows }
 import ./turns { Move, is_due_before, is_real, made_after, made_through }
 
-part proofs/loads, proofs/goals
+part proofs/loads, proofs/goals, proofs/padding
 
 // If every link has at least its need, every viewer gets their goal or better.
 pub proof fn needs_are_enough(today: Scenario, ordered: Scenario) {
@@ -35,6 +35,30 @@ pub proof fn needs_are_enough(today: Scenario, ordered: Scenario) {
   }
 }
 
+// With one kilobit less than its need on a link, and plenty on the others, somebody misses their
+// goal.
+pub proof fn no_need_is_padded(today: Scenario, ordered: Scenario, short: Size) {
+  require differ_only_in_capacities(today, ordered), short < ordered.links.size
+  require every at, link in ordered.links {
+    at == short or has_plenty(ordered, ordered.ladder(), link)
+  }
+
+  claim if needs_of(today) returns needs {
+    if ordered.links[short].capacity_kbps == needs.links[short].needed_kbps - 1 {
+      not meets_every_goal(ordered, ordered.ladder(), allocate(ordered))
+    }
+  }
+
+  if needs_of(today) returns needs {
+    if ordered.links[short].capacity_kbps == needs.links[short].needed_kbps - 1 {
+      stays_well_formed(today, ordered)
+      event = Event { scenario: ordered, ladder: ordered.ladder(), allocation: allocate(ordered) }
+      need_carries_over(today, event, short, needs.links[short])
+      a_goal_is_missed(event, short)
+    }
+  }
+}
+
 pub spec fn differ_only_in_capacities(a: Scenario, b: Scenario) -> Bool {
   a.qualities == b.qualities
     and a.plans == b.plans
@@ -52,4 +76,16 @@ pub spec fn meets_every_goal(
       ceiling.kbps >= ladder[goal_rank(scenario, ladder, group)].kbps
     }
   }
+}
+
+// The link has room for all its viewers at the best quality.
+pub spec fn has_plenty(scenario: Scenario, ladder: [Quality], link: Link) -> Bool {
+  best = ladder.last() else return true
+  link.capacity_kbps >= range_list(0, scenario.groups.size).sum(at => {
+    if scenario.groups[at].links.has(link.name) {
+      scenario.groups[at].viewers * best.kbps
+    } else {
+      0
+    }
+  })
 }
