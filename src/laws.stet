@@ -1,15 +1,19 @@
 // The rules that compare one call of the library with another. None of this runs.
 import ../shares { Allocation, Ceiling, LinkNeed, allocate, needs_of }
+import ./ladder { Network, is_valid }
 import ./need_rules {
   free_moves, goal_move, has_viewers_on, is_last, kbps_through, raised_through, sizes_link,
   streamed_through,
 }
 import ./rules { next_move, rises, step_kbps, viewers_from }
-import ./scenario { Link, Quality, Scenario, goal_rank, is_permitted, is_well_formed }
+import ./scenario {
+  Group, Link, Plan, Quality, Scenario, describes, goal_rank, has_known_targets, is_permitted,
+  is_well_formed, keeps_routes, network_of,
+}
 import ./sums { sum_grows }
 import ./turns { Move, is_due_before, is_real, made_after, made_through }
 
-part proofs/loads, proofs/goals, proofs/padding
+part proofs/loads, proofs/goals, proofs/padding, proofs/targets
 
 // If every link has at least its need, every viewer gets their goal or better.
 pub proof fn needs_are_enough(today: Scenario, ordered: Scenario) {
@@ -57,6 +61,26 @@ pub proof fn no_need_is_padded(today: Scenario, ordered: Scenario, short: Size) 
       a_goal_is_missed(event, short)
     }
   }
+}
+
+// Adding, changing or removing valid targets never changes an allocation.
+pub proof fn targets_change_nothing(a: Scenario, b: Scenario) {
+  require differ_only_in_targets(a, b), is_well_formed(a), has_known_targets(b)
+  claim allocate(a) == allocate(b)
+
+  is_still_well_formed(a, b)
+  network_is_the_same(a, b, a.ladder(), network_of(a), network_of(b))
+}
+
+pub spec fn differ_only_in_targets(a: Scenario, b: Scenario) -> Bool {
+  a.qualities == b.qualities
+    and a.links == b.links
+    and a.plans.size == b.plans.size
+    and a.groups.size == b.groups.size
+    and (every at, plan in a.plans { b.plans[at] == Plan { ..plan, target: b.plans[at].target } })
+    and every at, group in a.groups {
+      b.groups[at] == Group { ..group, target: b.groups[at].target }
+    }
 }
 
 pub spec fn differ_only_in_capacities(a: Scenario, b: Scenario) -> Bool {

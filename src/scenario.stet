@@ -137,6 +137,8 @@ pub fn network_of(scenario: Scenario) -> Network {
     is_valid(result) and describes(result, scenario, scenario.ladder())
   }
 
+  claim if succeeds { keeps_routes(result, scenario) }
+
   ladder = scenario.ladder()
   rates = rates_by_level(ladder)
   qualities = positions(:quality, ladder.map(quality => quality.name))
@@ -152,6 +154,10 @@ pub fn network_of(scenario: Scenario) -> Network {
       stands_for(groups[at], scenario.groups[at], scenario, ladder)
         and 1 <= groups[at].top <= ladder.size
         and is_route(groups[at].route, scenario.links.size)
+    }
+
+    invariant every at in 0..done {
+      names_route(scenario.groups[at].links, groups[at].route, scenario.links)
     }
 
     route = route_of(group, links)

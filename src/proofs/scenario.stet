@@ -31,6 +31,18 @@ pub spec fn stands_for(
     }
 }
 
+// Each route has its group's links in the order that they're listed.
+pub spec fn keeps_routes(network: Network, scenario: Scenario) -> Bool {
+  network.groups.size == scenario.groups.size and every at in 0..scenario.groups.size {
+    names_route(scenario.groups[at].links, network.groups[at].route, scenario.links)
+  }
+}
+
+pub spec fn names_route(names: [Text], route: [Size], links: [Link]) -> Bool {
+  route.size == names.size
+    and every at, link in route { link < links.size and links[link].name == names[at] }
+}
+
 // The map has each name's position, and nothing else.
 spec fn is_index(found: Map<Text, Size>, names: [Text]) -> Bool {
   (every at, name in names { found.get(name) is some(position) and position == at })
