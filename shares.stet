@@ -258,8 +258,6 @@ fn shortfall_of(
   refused = groups.map(at => i128(shares[at].refused))
   below_goal = groups.map(at => i128(viewers_below(shares[at], goal_rates[at])))
   proof plan_carries_over(scenario, ladder, shares, plan.name, groups, sizes, refused, below_goal)
-  proof sum_is_no_more(refused, sizes)
-  proof sum_is_no_more(below_goal, sizes)
   PlanShortfall {
     name: plan.name,
     viewers: total(:plan, plan.name, sizes),

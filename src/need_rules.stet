@@ -154,11 +154,15 @@ pub spec fn admit_kbps(scenario: Scenario, ladder: [Quality], link: Text) -> Int
 }
 
 pub spec fn plan_viewers(scenario: Scenario, plan: Text) -> Int {
+  opaque
+
   range_list(0, scenario.groups.size)
     .sum(at => if scenario.groups[at].plan == plan { scenario.groups[at].viewers } else { 0 })
 }
 
 pub spec fn plan_refused(scenario: Scenario, shares: [Share], plan: Text) -> Int {
+  opaque
+
   require shares.size == scenario.groups.size
 
   range_list(0, scenario.groups.size)
@@ -171,6 +175,8 @@ pub spec fn plan_below_goal(
   shares: [Share],
   plan: Text,
 ) -> Int {
+  opaque
+
   require shares.size == scenario.groups.size, ladder.size > 0
 
   range_list(0, scenario.groups.size).sum(at => {

@@ -189,12 +189,16 @@ proof fn plan_carries_over(
     sizes[i] == scenario.groups[at].viewers
       and refused[i] == shares[at].refused
       and below_goal[i] == need_rules.admitted_below(shares[at], goal.kbps)
+      and max(refused[i], below_goal[i]) <= sizes[i]
   }
 
   claim sizes.sum() == need_rules.plan_viewers(scenario, plan)
   claim refused.sum() == need_rules.plan_refused(scenario, shares, plan)
   claim below_goal.sum() == need_rules.plan_below_goal(scenario, ladder, shares, plan)
+  claim refused.sum() <= sizes.sum() and below_goal.sum() <= sizes.sum()
 
+  sum_is_no_more(refused, sizes)
+  sum_is_no_more(below_goal, sizes)
   all = range_list(0, scenario.groups.size)
   sum_of_terms(
     all.map(at => if scenario.groups[at].plan == plan { scenario.groups[at].viewers } else { 0 }),
