@@ -140,21 +140,36 @@ statements, and [src/turns.stet](src/turns.stet) has the order of the turns.
 - It rejects just the scenarios that have one of the mistakes above. It always finishes, and can't
   panic, unless it runs out of memory or stack.
 
-The proofs start at the `Scenario` that `allocate` is given, and stop at the `Allocation` that it
-returns. They take Stet's standard library as correct, including its sorts. The range of each number,
-such as a weight being at least 1, is part of its type. The command checks it as it reads the JSON,
-and a caller in Stet who breaks it gets a compile error or a panic while building the `Scenario`.
+These are proved of targets and `needs_of`, for every scenario. [src/laws.stet](src/laws.stet) states
+the first three, and [src/need_rules.stet](src/need_rules.stet) the others.
+
+- If every link has at least its need, the allocation gives every viewer their goal or better,
+  however much more some links have.
+- No need is padded. With one kilobit less on that link, and room on all the others for all their
+  viewers at the best quality, somebody misses their goal.
+- Adding, changing or removing a valid target never changes an allocation.
+- Each link's and plan's figures are exactly what the table above says, and so is `set_by`.
+- `needs_of` rejects just the scenarios that `allocate` does, and those with a figure that's too
+  large. It too always finishes, and can't panic, unless it runs out of memory or stack.
+
+The proofs start at the `Scenario` that a function is given, and stop at the `Allocation` or `Needs`
+that it returns. They take Stet's standard library as correct, including its sorts. The range of each
+number, such as a weight being at least 1, is part of its type. The command checks it as it reads the
+JSON, and a caller in Stet who breaks it gets a compile error or a panic while building the `Scenario`.
 
 These are only tested:
 
 - That the first link on the route is named, if several have no room for the same viewer.
-- Which `Mistake` is reported, and the names in it.
+- Which `Mistake` is reported, and the names in it, such as the first link that's too large.
 - That another project can add the library and use it.
 - The command: reading JSON, printing the answer, and its exit codes.
 - Speed. A hundred million viewers, in 100,000 groups on 10,000 links, were measured at under a
-  second. The test prints the time, and only fails if an event takes two minutes.
+  second, for the allocation and for the needs. The test prints the time, and only fails if an event
+  takes two minutes.
 
 The tests also check who goes first without using the claims. They compare whole allocations with a
 model that follows each viewer, and one turn's sharing with exact models, for groups of up to about
 10^18 viewers. [test/large.py](test/large.py) checks every group that's held back in four events of
-100,000 groups, through the built command.
+100,000 groups, through the built command. The needs are compared with a model that follows each
+viewer too. They're also tried by allocating with just what's needed, and with a kilobit less, on
+huge groups and on those four events.
