@@ -21,7 +21,7 @@ import ./src/scenario {
   are_rates_of, describes, goal_rank, lists_members, goals_of, groups_by_plan, is_permitted,
   is_well_formed, network_of, stands_for,
 }
-import ./src/sums { sum_is_no_more, sum_of_terms }
+import ./src/sums { sum_of_terms }
 import ./src/turns { is_due_before, made_after }
 import ./src/units
 

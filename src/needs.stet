@@ -19,12 +19,11 @@ pub fn groups_by_link(network: Network) -> List<List<Size>> {
 
   var by_link = List.filled(network.capacities.size, List<Size>())
   for at, group in network.groups {
-    invariant by_link.size == network.capacities.size
+    // Each link lists its users among the groups so far.
     invariant every link in 0..by_link.size { lists_users(by_link[link], network, link, at) }
 
     if group.viewers == 0 { continue }
     for done, link in group.route {
-      invariant by_link.size == network.capacities.size
       invariant every each in 0..by_link.size {
         lists_users(
           by_link[each],
@@ -53,7 +52,6 @@ pub fn last_goal(network: Network, goals: [Size], groups: [Size]) -> Step? {
 
     step = Step { group, level: goals[group] }
     if last is some(other) and ends_before(network, step, other) { continue }
-    proof stays_last(network, goals, groups[..done], last, step)
     last = step
   }
 

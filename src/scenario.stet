@@ -213,7 +213,6 @@ pub fn groups_by_plan(scenario: Scenario) -> List<List<Size>> {
   plans = positions(:plan, scenario.plans.map(plan => plan.name))
   var by_plan = List.filled(scenario.plans.size, List<Size>())
   for at, group in scenario.groups {
-    invariant by_plan.size == scenario.plans.size
     invariant every each, plan in scenario.plans {
       lists_members(by_plan[each], scenario, plan.name, at)
     }

@@ -32,11 +32,6 @@ pub proof fn sum_of_terms(values: [Int], positions: [Size], terms: [i128]) {
   sum_at_positions(values, positions)
 }
 
-pub proof fn sum_is_no_more(parts: [i128], wholes: [i128]) {
-  require parts.size == wholes.size, every at in 0..parts.size { parts[at] <= wholes[at] }
-  claim parts.sum() <= wholes.sum()
-}
-
 // If no term shrinks, the sum grows by as much as any one term does.
 pub proof fn sum_grows(before: [Int], after: [Int], at: Int) {
   require 0 <= at < before.size == after.size, every i in 0..before.size { before[i] <= after[i] }

@@ -23,8 +23,6 @@ proof fn moves_carry_over(
   require is_well_formed(scenario), describes(network, scenario, ladder)
   require 0 <= at < scenario.groups.size, 0 <= rank < ladder.size
   claim need_rules.free_moves(scenario, ladder, at, rank) == all_moves(network, at, rank + 1)
-
-  prove rules.weight_of(scenario, scenario.groups[at]) == network.groups[at].weight
 }
 
 proof fn traffic_carries_over(
@@ -56,7 +54,6 @@ proof fn traffic_carries_over(
     moves_carry_over(scenario, ladder, network, at, rank)
   }
 
-  prove by_rank[..top] == by_level
   prove by_rank[top..].sum() == 0
   prove by_rank.sum() == by_level.sum()
 }
@@ -100,11 +97,7 @@ proof fn last_carries_over(
     if need_rules.has_viewers_on(scenario.groups[at], name) {
       not is_due_before(last_move(network, last), need_rules.goal_move(scenario, ladder, at))
     }
-  } by {
-    prove groups.has(at)
   }
-
-  prove need_rules.is_last(scenario, ladder, name, last.group)
 }
 
 proof fn admission_carries_over(
@@ -124,7 +117,6 @@ proof fn admission_carries_over(
   spec name = scenario.links[link].name
   claim terms.sum() == need_rules.admit_kbps(scenario, ladder, name)
 
-  users_carry_over(scenario, ladder, network, link)
   values = range_list(0, scenario.groups.size).map(at => {
     if scenario.groups[at].links.has(name) {
       scenario.groups[at].viewers * ladder[0].kbps
@@ -155,7 +147,6 @@ proof fn need_carries_over(
   spec name = scenario.links[link].name
   claim terms.sum() == need_rules.kbps_through(move, name, scenario, ladder)
 
-  users_carry_over(scenario, ladder, network, link)
   values = range_list(0, scenario.groups.size).map(at => {
     if need_rules.has_viewers_on(scenario.groups[at], name) {
       need_rules.streamed_through(move, scenario, ladder, at)
@@ -197,8 +188,6 @@ proof fn plan_carries_over(
   claim below_goal.sum() == need_rules.plan_below_goal(scenario, ladder, shares, plan)
   claim refused.sum() <= sizes.sum() and below_goal.sum() <= sizes.sum()
 
-  sum_is_no_more(refused, sizes)
-  sum_is_no_more(below_goal, sizes)
   all = range_list(0, scenario.groups.size)
   sum_of_terms(
     all.map(at => if scenario.groups[at].plan == plan { scenario.groups[at].viewers } else { 0 }),

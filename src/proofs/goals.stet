@@ -38,14 +38,6 @@ proof fn capacities_play_no_part(
   require differ_only_in_capacities(a, b), ladder.size > 0
   claim kbps_through(move, link, a, ladder) == kbps_through(move, link, b, ladder)
   claim every at in 0..a.groups.size { goal_move(a, ladder, at) == goal_move(b, ladder, at) }
-
-  prove every at in 0..a.groups.size {
-    streamed_through(move, a, ladder, at) == streamed_through(move, b, ladder, at)
-  } by {
-    prove every rank in 0..ladder.size {
-      raised_through(move, a, ladder, at, rank) == raised_through(move, b, ladder, at, rank)
-    }
-  }
 }
 
 proof fn need_carries_over(today: Scenario, event: Event, link: Int, need: LinkNeed) {
@@ -84,12 +76,6 @@ spec fn may_take(event: Event, at: Int, rank: Int) -> Bool {
     and is_permitted(event.scenario, event.scenario.groups[at], event.ladder[rank].kbps)
 }
 
-proof fn fewer_have_more(ceilings: [Ceiling], lower: Int, higher: Int) {
-  require lower <= higher
-  claim 0 <= viewers_from(ceilings, higher) <= viewers_from(ceilings, lower)
-  claim viewers_from(ceilings, lower) <= ceilings.sum(ceiling => ceiling.viewers)
-}
-
 proof fn step_is_counted(event: Event, at: Int, rank: Int) {
   require is_allocated(event), has_step(event, at, rank)
 
@@ -97,25 +83,9 @@ proof fn step_is_counted(event: Event, at: Int, rank: Int) {
   claim 0 <= move.served <= move.waiting <= event.scenario.groups[at].viewers
   claim move.weight >= 1 and move.kbps >= 0
   claim may_take(event, at, rank) or move.served == 0
-
-  prove rules.places_group(event.scenario, event.scenario.groups[at], event.allocation.groups[at])
-  fewer_have_more(
-    event.allocation.groups[at].ceilings,
-    event.ladder[max(rank - 1, 0)].kbps,
-    event.ladder[rank].kbps,
-  )
 }
 
-proof fn goal_is_permitted(event: Event, at: Int, rank: Int) {
-  require is_allocated(event), has_step(event, at, rank)
-  require rank <= goal_rank(event.scenario, event.ladder, event.scenario.groups[at])
-  claim may_take(event, at, rank)
-
-  prove every quality in event.scenario.qualities { event.ladder.has(quality) }
-  prove every i in 0..event.ladder.size { event.scenario.qualities.has(event.ladder[i]) }
-}
-
-// The heart of it
+// A link's load as a move is due
 
 // Viewers who were held back, with all of their group waiting, crossed a link whose capacity is
 // less than it would have carried just after their move if no link were ever full.
@@ -131,7 +101,6 @@ proof fn held_back_by_a_small_link(event: Event, at: Int, rank: Int) {
       and link.capacity_kbps < kbps_through(move, link.name, event.scenario, event.ladder)
   }
 
-  prove rules.had_turn(event.scenario, event.ladder, event.allocation, at, rank)
   if event.allocation.links.find_where(link => {
     event.scenario.groups[at].links.has(link.name)
       and link.spare_kbps
@@ -155,7 +124,6 @@ proof fn move_would_fit(event: Event, at: Int, rank: Int, link: Text) {
       + step_kbps(event.ladder, rank)
     <= kbps_through(move, link, event.scenario, event.ladder)
 
-  step_is_counted(event, at, rank)
   prove every group in 0..shares.size {
     every each in 0..event.ladder.size {
       raised(event, :made_by(move), group, each) <= raised(event, :free_by(move), group, each)
@@ -185,20 +153,19 @@ proof fn load_only_grows(event: Event, move: Move, link: Text, at: Int) {
     <= kbps_through(last, link, event.scenario, event.ladder)
 
   goal = goal_rank(event.scenario, event.ladder, event.scenario.groups[at])
-  step_is_counted(event, at, goal)
   prove every group in 0..event.scenario.groups.size {
     every rank in 0..event.ladder.size {
       raised(event, :free_by(move), group, rank) <= raised(event, :free_by(last), group, rank)
     }
   } by {
-    step_is_counted(event, group, rank)
     turns.more_are_through_later(move, last, free(event, group, rank))
   }
 
-  goal_is_permitted(event, at, goal)
   turns.first_ones_are_through(move, free(event, at, goal), last.served)
   turns.first_ones_are_through(last, free(event, at, goal), last.served)
   fewer_carry_less(event, :free_by(move), :free_by(last), link, at, goal)
+
+  // Both of the loads that were just compared are the ones that the claim names.
   link_would_carry(event, move, link)
   link_would_carry(event, last, link)
 }
@@ -229,7 +196,6 @@ proof fn need_covers(event: Event, move: Move, at: Int, link: Text, kbps: Int) {
       )
   }) is some(last) {
     step_is_counted(event, at, 0)
-    step_is_counted(event, last, 0)
     turns.moves_are_ordered(
       goal_move(event.scenario, event.ladder, last),
       goal_move(event.scenario, event.ladder, at),
@@ -249,7 +215,6 @@ proof fn all_get_as_far(event: Event, needs: [Int], at: Int, rank: Int) {
   step_is_counted(event, at, rank)
   move = stop(event, at, rank)
   if move.served < move.waiting {
-    goal_is_permitted(event, at, rank)
     held_back_by_a_small_link(event, at, rank)
     prove not is_due_before(goal_move(event.scenario, event.ladder, at), move)
     if event.scenario.links.find_where(link => {
@@ -259,13 +224,6 @@ proof fn all_get_as_far(event: Event, needs: [Int], at: Int, rank: Int) {
       need_covers(event, move, at, event.scenario.links[link].name, needs[link])
     }
   }
-}
-
-proof fn none_are_below(ceilings: [Ceiling], kbps: Int) {
-  require every ceiling in ceilings { ceiling.viewers > 0 }
-  claim viewers_from(ceilings, kbps) <= ceilings.sum(ceiling => ceiling.viewers)
-  claim (viewers_from(ceilings, kbps) == ceilings.sum(ceiling => ceiling.viewers))
-    == every ceiling in ceilings { ceiling.kbps >= kbps }
 }
 
 proof fn goals_are_met(event: Event, needs: [Int]) {
@@ -279,8 +237,6 @@ proof fn goals_are_met(event: Event, needs: [Int]) {
       }
   } by {
     goal = goal_rank(event.scenario, event.ladder, group)
-    prove rules.places_group(event.scenario, group, event.allocation.groups[at])
     all_get_as_far(event, needs, at, goal)
-    none_are_below(event.allocation.groups[at].ceilings, event.ladder[goal].kbps)
   }
 }

@@ -120,13 +120,6 @@ proof fn fewer_carry_less(event: Event, few: Moves, many: Moves, link: Text, at:
   }
 
   fewer_stream_less(event, few, many, at, rank)
-  sum_grows(
-    range_list(0, groups.size)
-      .map(each => if groups[each].links.has(link) { streams(event, few, each) } else { 0 }),
-    range_list(0, groups.size)
-      .map(each => if groups[each].links.has(link) { streams(event, many, each) } else { 0 }),
-    at,
-  )
 }
 
 // The loads that the rules name

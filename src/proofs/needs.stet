@@ -79,28 +79,6 @@ pub spec fn is_last_of(last: Step?, network: Network, goals: [Size], groups: [Si
     }
 }
 
-proof fn stays_last(network: Network, goals: [Size], groups: [Size], last: Step?, step: Step) {
-  require is_valid(network), is_last_of(last, network, goals, groups), is_step(network, step)
-  require if last is some(other) {
-    not is_due_before(last_move(network, step), last_move(network, other))
-  }
-
-  claim every group in groups {
-    not is_due_before(
-      last_move(network, step),
-      last_move(network, Step { group, level: goals[group] }),
-    )
-  } by {
-    if last is some(other) {
-      turns.moves_are_ordered(
-        last_move(network, step),
-        last_move(network, other),
-        last_move(network, Step { group, level: goals[group] }),
-      )
-    }
-  }
-}
-
 // How many of a step's moves are due after a group's last viewer.
 proof fn last_is_counted(last: Move, all: Move) {
   require last.waiting >= 1, last.served == last.waiting - 1, all.served == all.waiting >= 1
@@ -120,10 +98,6 @@ proof fn last_is_counted(last: Move, all: Move) {
   }
 
   claim made_after(last, all) == later, 0 <= in_tie <= all.served
-
-  prove every served in 0..all.served {
-    is_due_before(last, Move { ..all, served }) == (served >= all.served - later)
-  }
 
   turns.last_ones_are_after(last, all, later)
 }

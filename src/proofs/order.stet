@@ -6,20 +6,9 @@ pub spec fn is_real(move: Move) -> Bool {
   move.kbps >= 0 and move.weight >= 1 and 0 <= move.served < move.waiting
 }
 
-proof fn fractions_are_ordered(a: Int, a_of: Int, b: Int, b_of: Int, c: Int, c_of: Int) {
-  require a_of >= 1, b_of >= 1, c_of >= 1, a * b_of <= b * a_of, b * c_of <= c * b_of
-  claim a * c_of <= c * a_of
-  claim a * c_of < c * a_of or (a * b_of == b * a_of and b * c_of == c * b_of)
-}
-
 pub proof fn moves_are_ordered(a: Move, b: Move, c: Move) {
   require is_real(a), is_real(b), is_real(c), not is_due_before(a, b), not is_due_before(b, c)
   claim not is_due_before(a, c)
-
-  fractions_are_ordered(c.kbps, c.weight, b.kbps, b.weight, a.kbps, a.weight)
-  if not has_earlier_turn(c, a) {
-    fractions_are_ordered(c.served, c.waiting, b.served, b.waiting, a.served, a.waiting)
-  }
 }
 
 proof fn count_from(count: Int, first: Int) {
@@ -36,11 +25,6 @@ pub proof fn last_ones_are_after(move: Move, next: Move, later: Int) {
   claim made_after(move, next) == later
 
   count_from(next.served, next.served - later)
-  count_same(
-    range_list(0, next.served),
-    served => is_due_before(move, Move { ..next, served }),
-    each => each >= next.served - later,
-  )
 }
 
 // The moves of a step that are due no later than `move` are its first ones.
@@ -51,7 +35,6 @@ pub proof fn first_ones_are_through(move: Move, next: Move, served: Int) {
 
   last = next.served - 1
   fewer = Move { ..next, served: last }
-  prove made_after(move, next) == made_after(move, fewer) + Int(is_due_before(move, fewer))
   if served < last { first_ones_are_through(move, fewer, served) }
   if last > 0 { first_ones_are_through(move, fewer, last - 1) }
 }
@@ -65,7 +48,6 @@ pub proof fn more_are_through_later(move: Move, later: Move, all: Move) {
   if served >= 0 {
     first_ones_are_through(move, all, served)
     moves_are_ordered(later, move, Move { ..all, served })
-    first_ones_are_through(later, all, served)
   }
 }
 

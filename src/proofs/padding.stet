@@ -24,17 +24,6 @@ proof fn plenty_is_enough(event: Event, move: Move, link: Link) {
   } by {
     steps_are_no_more(event, move, at, event.ladder.size)
   }
-
-  groups = event.scenario.groups
-  sum_le(
-    range_list(0, groups.size),
-    at => if has_viewers_on(groups[at], link.name) {
-      streamed_through(move, event.scenario, event.ladder, at)
-    } else {
-      0
-    },
-    at => if groups[at].links.has(link.name) { groups[at].viewers * best } else { 0 },
-  )
 }
 
 // One link is a kilobit short of what it would carry as the group `last` reached its goal.
@@ -64,7 +53,6 @@ proof fn earlier_moves_are_made(event: Event, link: Int, last: Int, at: Int, ran
 
   claim not is_due_before(move, goal_move(event.scenario, event.ladder, last))
 
-  step_is_counted(event, at, rank)
   held_back_by_a_small_link(event, at, rank)
   if is_due_before(move, goal_move(event.scenario, event.ladder, last)) {
     load_only_grows(event, move, event.scenario.links[link].name, last)
@@ -82,7 +70,6 @@ proof fn step_below_is_done(event: Event, move: Move, at: Int, rank: Int) {
   require raised(event, :free_by(move), at, rank) > 0
   claim raised(event, :free_by(move), at, rank - 1) == event.scenario.groups[at].viewers
 
-  step_is_counted(event, at, rank)
   turns.first_ones_are_through(move, free(event, at, rank), 0)
   prove turns.has_earlier_turn(free(event, at, rank - 1), move)
   turns.first_ones_are_through(
@@ -116,7 +103,6 @@ proof fn whole_need_is_taken(event: Event, link: Int, last: Int, at: Int, rank: 
     turns.first_ones_are_through(end, free(event, at, rank), move.served)
     earlier_moves_are_made(event, link, last, at, rank)
     prove at == last and move.kbps == end.kbps
-    prove rank == goal
   }
 }
 
@@ -128,12 +114,6 @@ proof fn last_viewer_misses(event: Event, link: Int, last: Int) {
     name = event.scenario.links[link].name
     goal = goal_rank(event.scenario, event.ladder, event.scenario.groups[last])
     end = goal_move(event.scenario, event.ladder, last)
-    prove rules.places_group(
-      event.scenario,
-      event.scenario.groups[last],
-      event.allocation.groups[last],
-    )
-    none_are_below(event.allocation.groups[last].ceilings, event.ladder[goal].kbps)
     prove every at in 0..event.scenario.groups.size {
       every rank in 0..event.ladder.size {
         raised(event, :free_by(end), at, rank) <= raised(event, :made, at, rank)

@@ -69,12 +69,7 @@ proof fn limit_is_top(network: Network, scenario: Scenario, ladder: [Quality], a
   spec limit = ladder.find_where(quality => scenario.groups[at].device_limit == quality.name)
   claim network.groups[at].top == (limit else ladder.size - 1) + 1
 
-  top = network.groups[at].top
-  prove is_permitted(scenario, scenario.groups[at], ladder[top - 1].kbps)
   if limit is some(rank) {
-    prove scenario.qualities.has(ladder[rank])
     prove is_permitted(scenario, scenario.groups[at], ladder[rank].kbps)
-  } else {
-    prove is_permitted(scenario, scenario.groups[at], ladder[ladder.size - 1].kbps)
   }
 }

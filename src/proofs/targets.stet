@@ -4,12 +4,6 @@ part of laws
 proof fn is_still_well_formed(a: Scenario, b: Scenario) {
   require differ_only_in_targets(a, b), is_well_formed(a), has_known_targets(b)
   claim is_well_formed(b), a.ladder() == b.ladder()
-
-  prove a.plans.map(plan => plan.name) == b.plans.map(plan => plan.name)
-  prove a.groups.map(group => group.name) == b.groups.map(group => group.name)
-  prove every at in 0..a.groups.size { scenario.refers_well(b, b.groups[at]) } by {
-    prove scenario.refers_well(a, a.groups[at])
-  }
 }
 
 spec fn is_network_of(network: Network, scenario: Scenario, ladder: [Quality]) -> Bool {
@@ -34,10 +28,8 @@ proof fn audience_is_the_same(
   claim first.groups[at] == second.groups[at]
 
   prove first.groups[at].route == second.groups[at].route
-  prove first.groups[at].weight == second.groups[at].weight
   prove is_permitted(a, a.groups[at], ladder[first.groups[at].top - 1].kbps)
   prove is_permitted(b, b.groups[at], ladder[second.groups[at].top - 1].kbps)
-  prove first.groups[at].top == second.groups[at].top
 }
 
 proof fn network_is_the_same(
@@ -55,11 +47,4 @@ proof fn network_is_the_same(
   prove every at in 0..a.groups.size { first.groups[at] == second.groups[at] } by {
     audience_is_the_same(a, b, ladder, first, second, at)
   }
-
-  prove first.groups == second.groups
-  prove every level in 1..first.rates.size {
-    first.rates[level] == ladder[level - 1].kbps == second.rates[level]
-  }
-
-  prove first.rates == second.rates
 }
