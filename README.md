@@ -40,7 +40,8 @@ and rates are in kilobits per second.
 A group's *goal* is its own `target`, or else its plan's, or else the minimum quality, and is never
 above its device limit. A target is only a question: it neither caps nor favors anyone. `--needs`
 prints the answer in place of the allocation, with the same exit codes, and as JSON with `--json`.
-[examples/targets.json](examples/targets.json) is the scenario above, with 720p as both plans' target:
+[examples/targets.json](examples/targets.json) is the scenario above, with 720p as both plans'
+target:
 
     $ tmp/shares --needs examples/targets.json
     link    admit kbps  needed kbps  short kbps  set by
@@ -96,9 +97,9 @@ fn main() {
 }
 ```
 
-`allocate` fails with a `Mistake` if there are no qualities, two qualities have the same rate, a name
-is repeated or unknown, or a group lists a link twice. An unknown target counts, even on a plan that
-no group has.
+`allocate` fails with a `Mistake` if there are no qualities, two qualities have the same rate, a
+name is repeated or unknown, or a group lists a link twice. An unknown target counts, even on a plan
+that no group has.
 
 `needs_of(scenario)` returns the figures that `--needs` prints. It fails for the same mistakes, and
 also if a figure would pass 9,223,372,036,854,775,807. That `Mistake` names the first such link, or
@@ -137,11 +138,11 @@ statements, and [src/turns.stet](src/turns.stet) has the order of the turns.
     That viewer is for each group, so many tiny groups can together take far more than their share.
 - Of two groups with the same size, links, weight and device limit, the one that's listed first has
   as many viewers at each quality or better as the other, or one more.
-- It rejects just the scenarios that have one of the mistakes above. It always finishes, and can't
-  panic, unless it runs out of memory or stack.
+- It rejects just the scenarios that have one of the mistakes listed for it above. It always
+  finishes, and can't panic, unless it runs out of memory or stack.
 
-These are proved of targets and `needs_of`, for every scenario. [src/laws.stet](src/laws.stet) states
-the first three, and [src/need_rules.stet](src/need_rules.stet) the others.
+These are proved of targets and `needs_of`, for every scenario. [src/laws.stet](src/laws.stet)
+states the first three, and [src/need_rules.stet](src/need_rules.stet) the others.
 
 - If every link has at least its need, the allocation gives every viewer their goal or better,
   however much more some links have.
@@ -153,9 +154,10 @@ the first three, and [src/need_rules.stet](src/need_rules.stet) the others.
   large. It too always finishes, and can't panic, unless it runs out of memory or stack.
 
 The proofs start at the `Scenario` that a function is given, and stop at the `Allocation` or `Needs`
-that it returns. They take Stet's standard library as correct, including its sorts. The range of each
-number, such as a weight being at least 1, is part of its type. The command checks it as it reads the
-JSON, and a caller in Stet who breaks it gets a compile error or a panic while building the `Scenario`.
+that it returns. They take Stet's standard library as correct, including its sorts. The range of
+each number, such as a weight being at least 1, is part of its type. The command checks it as it
+reads the JSON, and a caller in Stet who breaks it gets a compile error or a panic while building
+the `Scenario`.
 
 These are only tested:
 
@@ -165,7 +167,8 @@ These are only tested:
 - The command: reading JSON, printing the answer, and its exit codes.
 - Speed. A hundred million viewers, in 100,000 groups on 10,000 links, were measured at under a
   second, for the allocation and for the needs. The test prints the time, and only fails if an event
-  takes two minutes.
+  takes two minutes. The needs include an allocation, which is most of their time, and that grows
+  with the routes and the qualities: about 8 s if every group crosses 100 links.
 
 The tests also check who goes first without using the claims. They compare whole allocations with a
 model that follows each viewer, and one turn's sharing with exact models, for groups of up to about

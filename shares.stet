@@ -9,7 +9,7 @@ import ./src/ladder {
   is_consistent, is_ladder, is_lowest, is_settled, is_valid, load, traffic, had_turn,
   has_kept_turns, load_after, next_move, reached, traffic_after, was_full,
 }
-import ./src/laws
+import ./src/laws  // Nothing calls these, but they're proved with the library.
 import ./src/links { crosses }
 import ./src/need_rules
 import ./src/needs {
