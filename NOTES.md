@@ -1,13 +1,20 @@
 # Notes
 
 ## Open questions about the spec
-None.
+1. **Should a link's need include its headroom?** The ticket on headroom doesn't mention `--needs`.
+   For now it does, since otherwise a link that's ordered at its need would leave viewers below their
+   goal, against rule 9. So `needed_kbps` and `short_kbps` are real capacity, to order. A link that
+   has to carry 90,000,000 kbps with 10% headroom needs 100,000,000.
+2. **Should `admit_kbps` include it too?** For now it doesn't. It's defined as what the link would
+   carry, and no rule calls for a change. So a link with headroom needs more than its `admit_kbps`
+   to admit everyone.
 
 ## Rules that must always hold
-1. No link carries more than its capacity, in whole kilobits per second.
+1. No link carries more than its capacity less its headroom, in whole kilobits per second.
 2. Every admitted viewer gets the minimum quality before anyone is upgraded, so nobody is turned
    away to pay for somebody else's better picture.
 3. When allocation ends, no viewer could move up a permitted step on the capacity left over.
+   Headroom isn't left over: a link's used, spare and headroom add up to its capacity.
 4. Every viewer is either refused or given one ceiling, and never one above their device's limit.
 5. The link that's named as limiting a group is on its route, and really has no room for the next
    step of its worst-off viewers. If none is named, the whole group has the best that it can play.
@@ -22,6 +29,8 @@ None.
 10. No need is padded: with one kilobit less on that link, and plenty on all the others, somebody
     misses their goal.
 11. Adding or changing a valid target never changes an allocation.
+12. The allocation is just what taking each link's headroom off its capacity by hand would give.
+13. A scenario with no headroom gets exactly the answers that it got before links could have any.
 
 ## Other rules
 The owner has settled these. REVIEWS.md has worked examples of several.
@@ -46,12 +55,20 @@ On targets and needs:
 - A group's goal is its own target, or else its plan's, or else the minimum quality, and is never
   above its device limit.
 - An unknown target is a mistake, even on an unused plan, and whether or not needs are asked for.
-- A link's need is what it would carry if no link were ever full, just after the last viewer who
-  crosses it reaches their goal. It's exact to the viewer, and a group of no viewers sets none.
+- A link has to carry what it would if no link were ever full, just after the last viewer who
+  crosses it reaches their goal. That's exact to the viewer, and a group of no viewers sets none.
+  Its need is the least capacity that leaves that much after its headroom (open question 1).
 - A plan's refused and below-goal viewers are those of the allocation under today's capacities.
 - A figure of the needs that would pass 9,223,372,036,854,775,807 is a mistake, which names the
   first such link, or else the first such plan. The scenario can still be allocated.
 - The needs of 100,000 groups on 10,000 links take a few seconds at most, for any number of viewers.
+
+On headroom:
+- A link's headroom is its `headroom_percent` of its capacity, rounded up to a whole kilobit, and
+  exact for every capacity. Leaving the field out means 0.
+- Any value but a whole number from 0 to 99 is a mistake, even on a link that no group crosses.
+- Neither admission nor upgrades may use the headroom, even if that means refusing viewers. A link
+  with only its headroom left is full, and is named as a group's limit as any full link is.
 
 And also:
 - If several links on a route have no room for the same viewer, the first that the group lists is
