@@ -32,8 +32,23 @@ and rates are in kilobits per second.
 |-|-|
 | `qualities` | `name`, and `kbps` from 1 up. They can be in any order, and the lowest is the minimum |
 | `plans` | `name`, `weight` from 1 up, and optionally a `target`, which is the name of a quality |
-| `links` | `name`, and `capacity_kbps` from 0 up |
+| `links` | `name`, `capacity_kbps` from 0 up, and optionally a `headroom_percent` from 0 to 99 |
 | `groups` | `name`, `viewers` from 0 up, the `links` that it crosses, its `plan`, and optionally a `device_limit`, which is the best quality that it can play, and a `target` of its own |
+
+## Headroom
+
+Video comes in bursts, and a full link drops packets. So give a link its real capacity, and say how
+much of it to keep free. Leaving `headroom_percent` out means 0.
+
+    {"name": "core", "capacity_kbps": 100000000, "headroom_percent": 10}
+
+The link's *headroom* is that percentage of its capacity, rounded up to a whole kilobit. Viewers
+share the rest, just as if you had typed in the lower capacity. Neither admission nor upgrades may
+use the headroom, even if that means refusing viewers. A link that has only its headroom left is
+full, and can be named as a group's limit.
+
+Headroom is neither used nor spare, and the three add up to the capacity. With that line in the
+example above, core has 90,000,000 kbps used and 0 spare.
 
 ## What each link needs
 

@@ -19,7 +19,7 @@ import ./src/needs {
 import ./src/rules { rises }
 import ./src/scenario {
   are_rates_of, describes, goal_rank, lists_members, goals_of, groups_by_plan, is_permitted,
-  is_well_formed, network_of, stands_for,
+  is_well_formed, network_of, stands_for, usable_kbps,
 }
 import ./src/sums { sum_of_terms }
 import ./src/turns { is_due_before, made_after }
@@ -41,6 +41,7 @@ pub type Viewers = units.Viewers
 pub type Kbps = units.Kbps
 pub type Rate = units.Rate
 pub type Weight = units.Weight
+pub type HeadroomPercent = units.HeadroomPercent
 
 // So many viewers of a group may play this quality, and none better.
 pub data Ceiling { quality: Text, kbps: Rate, viewers: Viewers }
@@ -53,6 +54,7 @@ pub data Share {
   limited_by: Text?,        // The link that held back the worst-off viewers, if any link did.
 }
 
+// A link's headroom is neither used nor spare.
 pub data LinkLoad { name: Text, used_kbps: Kbps, spare_kbps: Kbps }
 
 // The groups and the links are in the scenario's order.
@@ -122,7 +124,7 @@ fn ceilings_of(at_level: [Viewers], ladder: [Quality]) -> List<Ceiling> {
 }
 
 fn load_of(link: Link, spare_kbps: Kbps) -> LinkLoad {
-  LinkLoad { name: link.name, used_kbps: link.capacity_kbps - spare_kbps, spare_kbps }
+  LinkLoad { name: link.name, used_kbps: usable_kbps(link) - spare_kbps, spare_kbps }
 }
 
 pub data LinkNeed {

@@ -86,11 +86,17 @@ fn moves_in_order(scenario: Scenario, qualities: [Quality]) -> List<Move> {
   moves.sorted_by(move => move.turn)
 }
 
+fn headroom_slowly(link: Link) -> Int {
+  hundredths = i128(link.capacity_kbps) * link.headroom_percent
+  Int(hundredths / 100) + if hundredths % 100 == 0 { 0 } else { 1 }
+}
+
 fn allocate_slowly(scenario: Scenario) -> Allocation {
   qualities = scenario.qualities.sorted_by(quality => quality.kbps)
   var playing = scenario.groups.map(group => List<Int>.filled(group.viewers, -1))
   var limits = List<Text?>.filled(scenario.groups.size, none)
-  var spare = Map.of(scenario.links, link => (link.name, Int(link.capacity_kbps)))
+  var spare =
+    Map.of(scenario.links, link => (link.name, link.capacity_kbps - headroom_slowly(link)))
   for turn in moves_in_order(scenario, qualities).chunks_by(move => move.turn) {
     // Only viewers who made the move below can make this one. Each group's go at an even pace.
     ready = turn.filter(move => playing[move.group][move.viewer] == move.quality - 1)
@@ -131,7 +137,7 @@ fn allocate_slowly(scenario: Scenario) -> Allocation {
 
   links = scenario.links.map(link => LinkLoad {
     name: link.name,
-    used_kbps: link.capacity_kbps - spare[link.name],
+    used_kbps: link.capacity_kbps - headroom_slowly(link) - spare[link.name],
     spare_kbps: spare[link.name],
   })
 
@@ -417,4 +423,86 @@ test "each need is enough, whatever the other links have, and a kilobit less isn
       expect not meets_every_goal(drawn, capacities)
     }
   }
+}
+
+// Headroom
+
+fn with_headroom(take scenario: Scenario, percents: [HeadroomPercent]) -> Scenario {
+  for at, percent in percents { scenario.links[at].headroom_percent = percent }
+  scenario
+}
+
+// About a quarter of the links are left with none.
+fn with_random_headroom(scenario: Scenario, seed: u64) -> Scenario {
+  var rng = random.new(seed +% 1)
+  with_headroom(
+    scenario,
+    scenario.links.map(_ => HeadroomPercent(if rng.below(4) == 0 { 0 } else { rng.below(100) })),
+  )
+}
+
+fn sd(viewers: Viewers) -> Ceiling { Ceiling { quality: "sd", kbps: 1000, viewers } }
+fn hd(viewers: Viewers) -> Ceiling { Ceiling { quality: "hd", kbps: 2000, viewers } }
+fn uhd(viewers: Viewers) -> Ceiling { Ceiling { quality: "uhd", kbps: 4000, viewers } }
+
+fn link_load(name: Str, used_kbps: Kbps, spare_kbps: Kbps) -> LinkLoad {
+  LinkLoad { name, used_kbps, spare_kbps }
+}
+
+test "headroom is rounded up, and is kept even if a viewer is refused for it" {
+  expect allocate(with_headroom(event([], [("core", 10_001)], [town]), [10])) == Allocation {
+    groups: [Share { name: "town", refused: 1, ceilings: [sd(9)], limited_by: "core" }],
+    links: [link_load("core", 9000, 0)],
+  }
+}
+
+test "its headroom can make the larger link the limit" {
+  five = Group { ..town, viewers: 5, links: ["core", "edge"] }
+  drawn = event([], [("core", 20_000), ("edge", 24_000)], [five])
+  expect allocate(with_headroom(drawn, [0, 50])) == Allocation {
+    groups: [Share { name: "town", refused: 0, ceilings: [hd(4), uhd(1)], limited_by: "edge" }],
+    links: [link_load("core", 12_000, 8000), link_load("edge", 12_000, 0)],
+  }
+}
+
+test "headroom may leave almost nothing" {
+  names: List<Text> = ["a", "b", "c"]
+  groups = names.map(name => Group { ..town, name, viewers: 2, links: [name] })
+  drawn = event([], [("a", 100_000), ("b", 99_999), ("c", 0)], groups)
+  expect allocate(with_headroom(drawn, [99, 99, 50])) == Allocation {
+    groups: [
+      Share { name: "a", refused: 1, ceilings: [sd(1)], limited_by: "a" },
+      Share { name: "b", refused: 2, ceilings: [], limited_by: "b" },
+      Share { name: "c", refused: 2, ceilings: [], limited_by: "c" },
+    ],
+    links: [link_load("a", 1000, 0), link_load("b", 0, 999), link_load("c", 0, 0)],
+  }
+}
+
+test "headroom is exact for the largest capacity" {
+  largest = event([], [("core", Int.max_value())], [town])
+  expect allocate(with_headroom(largest, [1])) == Allocation {
+    groups: [Share { name: "town", refused: 0, ceilings: [uhd(10)], limited_by: none }],
+    links: [link_load("core", 40_000, 9_131_138_316_486_188_048)],
+  }
+}
+
+test "used, spare and headroom add up to any capacity" (kbps: Kbps, percent: HeadroomPercent) {
+  drawn = with_headroom(on_one_link(kbps, [town]), [percent])
+  figures = allocate(drawn).links[0]
+  expect figures.used_kbps + figures.spare_kbps + headroom_slowly(drawn.links[0]) == kbps
+}
+
+test "with headroom, allocation is the same as following each viewer" (seed: u64) {
+  drawn = with_random_headroom(random_scenario(seed), seed)
+  expect allocate(drawn) == allocate_slowly(drawn)
+}
+
+test "headroom gives the same allocation as a lower capacity does" (seed: u64) {
+  drawn = with_random_headroom(random_scenario(seed), seed)
+  links = drawn.links.map(link => {
+    Link { name: link.name, capacity_kbps: link.capacity_kbps - headroom_slowly(link) }
+  })
+
+  expect allocate(drawn) == allocate(Scenario { ..drawn, links })
 }

@@ -2,12 +2,15 @@
 import json { Json }
 import ./ladder { Audience, Network, is_ladder, is_valid }
 import ./links { crosses, is_route }
-import ./units { Kbps, Rate, Viewers, Weight }
+import ./units { HeadroomPercent, Kbps, Rate, Viewers, Weight }
 
 part proofs/scenario
 
 pub data Quality { name: Text, kbps: Rate }
-pub data Link { name: Text, capacity_kbps: Kbps }
+
+// The headroom is that percentage of the capacity, rounded up to a whole kilobit. No viewer uses
+// it.
+pub data Link { name: Text, capacity_kbps: Kbps, headroom_percent: HeadroomPercent = 0 }
 
 // A target is the quality that viewers are meant to get. It has no effect on an allocation.
 pub data Plan { name: Text, weight: Weight, target: Text? = none }
@@ -129,8 +132,15 @@ pub fn Scenario.ladder(self) -> List<Quality> {
   @qualities.sorted_by(quality => quality.kbps)
 }
 
-// The Network has the same links and groups as the scenario, in the same order. Targets are checked
-// and then left out, so that they can't sway an allocation.
+// What the link's viewers share, which is its capacity less its headroom.
+pub fn usable_kbps(link: Link) -> Kbps {
+  headroom = link.capacity_kbps.mul_div(link.headroom_percent, 100, :ceiling) else never
+  link.capacity_kbps - headroom
+}
+
+// The Network has the same links and groups as the scenario, in the same order. Its capacities
+// leave out the headroom. Targets are checked and then left out, so that they can't sway an
+// allocation.
 pub fn network_of(scenario: Scenario) -> Network {
   claim succeeds == is_well_formed(scenario)
   claim if succeeds {
@@ -172,7 +182,7 @@ pub fn network_of(scenario: Scenario) -> Network {
   }
 
   check_targets(scenario)
-  Network { rates, capacities: scenario.links.map(link => link.capacity_kbps), groups }
+  Network { rates, capacities: scenario.links.map(usable_kbps), groups }
 }
 
 // The level that each group is meant to reach.

@@ -1,4 +1,4 @@
-// The kinds of number in a scenario. None has an upper limit, other than that of an Int.
+// The kinds of number in a scenario. Only a percentage has an upper limit below that of an Int.
 
 pub type Viewers = Int where it >= 0
 
@@ -10,3 +10,6 @@ pub type Rate = Int where it >= 1
 
 // A plan of twice the weight is entitled to twice the data rate for each viewer.
 pub type Weight = Int where it >= 1
+
+// How much of a link's capacity is kept free. It can't be all of it.
+pub type HeadroomPercent = Int where 0 <= it <= 99

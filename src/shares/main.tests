@@ -214,3 +214,66 @@ test "a need that's too large is rejected with 1, but only if it's asked for" wi
     expect run_command("", input: input).stdout.contains("2 at sd")
   })
 }
+
+fn with_headroom_on_core(scenario: Str) -> Text {
+  scenario.replace(`"name": "core",`, `"name": "core", "headroom_percent": 10,`)
+}
+
+const tables_with_headroom = """
+  group        refused  limited by  ceilings
+  city-tv            0  core        7,600 at 1080p, 400 at 4k
+  city-web           0  core        11,400 at 720p, 600 at 1080p
+  city-phones        0  -           5,000 at 720p
+  island           500  island      2,500 at 360p
+
+  link     used kbps  spare kbps
+  core    90,000,000           0
+  city    88,000,000  32,000,000
+  island   2,000,000           0
+
+  """
+
+test "the example with 10% headroom on core, and with 0% on every link" with scenarios {
+  with_tool(() => {
+    expect run_command("", input: with_headroom_on_core(example))
+      == CommandResult { stdout: tables_with_headroom }
+    zeros = example.replace(`"capacity_kbps"`, `"headroom_percent": 0, "capacity_kbps"`)
+    expect run_command("", input: zeros) == CommandResult { stdout: example_tables }
+  })
+}
+
+const town_on_core = """
+  \{"qualities": [\{"name": "sd", "kbps": 1000}, \{"name": "hd", "kbps": 2000},
+                 \{"name": "uhd", "kbps": 4000}],
+   "plans": [\{"name": "basic", "weight": 1}],
+   "links": [\{"name": "core", "capacity_kbps": 9999}],
+   "groups": [\{"name": "town", "viewers": 10, "links": ["core"], "plan": "basic"}]}
+  """
+
+test "--json has the same fields with headroom, which isn't spare" with scenarios {
+  stdout = `{"groups":[{"name":"town","refused":2,`
+    + `"ceilings":[{"quality":"sd","kbps":1000,"viewers":8}],"limited_by":"core"}],`
+    + `"links":[{"name":"core","used_kbps":8000,"spare_kbps":999}]}`
+    + "\n"
+  with_tool(() => {
+    expect run_command("--json", input: with_headroom_on_core(town_on_core))
+      == CommandResult { stdout }
+  })
+}
+
+fn expect_headroom_rejected(percent: Str, why: Str) {
+  field = `"headroom_percent": ` + percent
+  expect_rejected("25}", "25, {field}}", `"links[0].headroom_percent": ` + why)
+  unused = `{"name": "idle", "capacity_kbps": 5, `
+  expect_rejected("25}", "25}, {unused}{field}}", `"links[1].headroom_percent": ` + why)
+}
+
+test "a headroom that's not 0 to 99 is rejected with 1, even on an unused link" with scenarios {
+  with_tool(() => {
+    expect_headroom_rejected("100", "must be 0 to 99")
+    expect_headroom_rejected("-1", "must be 0 to 99")
+    expect_headroom_rejected("2.5", "must be a whole number")
+    expect_headroom_rejected(`"10%"`, "must be a whole number")
+    expect_headroom_rejected("null", "is null")
+  })
+}
