@@ -70,8 +70,8 @@ target:
 
 | Figure | What it is |
 |-|-|
-| `admit_kbps` | What the link would carry with all its viewers at the minimum |
-| `needed_kbps` | What it would carry if no link were ever full, just after the last viewer who crosses it reaches their goal |
+| `admit_kbps` | What the link would carry with all its viewers at the minimum. That includes no headroom |
+| `needed_kbps` | What it would carry if no link were ever full, just after the last viewer who crosses it reaches their goal. With headroom, it's the least capacity that leaves that much to share |
 | `short_kbps` | The need less the link's capacity, or 0 if the capacity covers it |
 | `set_by` | That last viewer's group, whose target is the one that costs. With no viewers it's "-", or null in JSON |
 | `viewers` | The total of the plan's groups |
@@ -82,6 +82,9 @@ Give every link at least its need, and every viewer gets their goal or better. A
 than viewers times rate, because it includes every upgrade that's due earlier, even past someone's
 goal. Above, 28,000 viewers at 720p would be 70,000,000 kbps on core, but city-tv's 8,000 premium
 viewers go up to 1080p before any basic viewer gets 720p.
+
+A need is real capacity, to order, so it includes the link's headroom. With 10% headroom, core would
+need 100,000,000 kbps in order to carry those 90,000,000.
 
 **A link can be short though nobody misses a goal today.** The need relies on neither of these:
 

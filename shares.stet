@@ -18,8 +18,8 @@ import ./src/needs {
 }
 import ./src/rules { rises }
 import ./src/scenario {
-  are_rates_of, describes, goal_rank, lists_members, goals_of, groups_by_plan, is_permitted,
-  is_well_formed, network_of, stands_for, usable_kbps,
+  are_rates_of, capacity_to_carry, describes, goal_rank, lists_members, goals_of, groups_by_plan,
+  is_permitted, is_well_formed, network_of, stands_for, usable_kbps,
 }
 import ./src/sums { sum_of_terms }
 import ./src/turns { is_due_before, made_after }
@@ -130,7 +130,7 @@ fn load_of(link: Link, spare_kbps: Kbps) -> LinkLoad {
 pub data LinkNeed {
   name: Text,
   admit_kbps: Kbps,   // What it would carry with all its viewers at the minimum quality.
-  needed_kbps: Kbps,  // What it would carry as the last of them reached their goal, if none filled.
+  needed_kbps: Kbps,  // What it would carry as the last of them reached their goal, plus headroom.
   short_kbps: Kbps,   // How much of that is beyond its capacity.
   set_by: Text?,      // That last viewer's group, if the link has any viewers.
 }
@@ -226,7 +226,9 @@ fn need_of(
     last_move(network, last),
     traffic,
   )
-  needed_kbps = total(:link, name, traffic)
+  needed_kbps = capacity_to_carry(scenario.links[link], total(:link, name, traffic))
+    else fail Mistake.too_large(:link, name)
+
   LinkNeed {
     name,
     admit_kbps,

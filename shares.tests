@@ -344,6 +344,16 @@ fn goal_slowly(scenario: Scenario, group: Group) -> Int {
   kbps
 }
 
+// Adds whatever is missing, until there's room for this much beside the headroom.
+fn capacity_slowly(link: Link, carried: Int) -> Int {
+  var tried = Link { ..link, capacity_kbps: carried }
+  while tried.capacity_kbps - headroom_slowly(tried) < carried {
+    tried.capacity_kbps = carried + headroom_slowly(tried)
+  }
+
+  tried.capacity_kbps
+}
+
 fn link_needs_slowly(scenario: Scenario) -> List<LinkNeed> {
   qualities = scenario.qualities.sorted_by(quality => quality.kbps)
   goals = scenario.groups.map(group => goal_slowly(scenario, group))
@@ -358,8 +368,8 @@ fn link_needs_slowly(scenario: Scenario) -> List<LinkNeed> {
       carried += kbps - if move.quality == 0 { 0 } else { qualities[move.quality - 1].kbps }
       if move.quality == 0 { answer.admit_kbps += kbps }
       if kbps == goals[move.group] {
-        answer.needed_kbps = carried
-        answer.short_kbps = max(carried - link.capacity_kbps, 0)
+        answer.needed_kbps = capacity_slowly(link, carried)
+        answer.short_kbps = max(answer.needed_kbps - link.capacity_kbps, 0)
         answer.set_by = scenario.groups[move.group].name
       }
     }
@@ -403,26 +413,29 @@ fn meets_every_goal(scenario: Scenario, capacities: [Kbps]) -> Bool {
 }
 
 // Groups are often of one size, or in a simple ratio, so that their shares tie or only just differ.
-fn with_huge_groups(take scenario: Scenario, edit rng: random.Rng) -> Scenario {
-  scale = 1 << rng.below(50)
+fn with_huge_groups(take scenario: Scenario, edit rng: random.Rng, bits: Int = 50) -> Scenario {
+  scale = 1 << rng.below(bits)
   for edit group in scenario.groups { group.viewers = group.viewers / 5 * scale + rng.below(2) }
   scenario
+}
+
+fn expect_exact_needs(drawn: Scenario, edit rng: random.Rng) {
+  needed = needs_of(drawn).links.map(link => link.needed_kbps)
+  expect meets_every_goal(drawn, needed)
+  expect meets_every_goal(drawn, needed.map(kbps => Kbps(kbps + rng.below(1 << rng.below(60)))))
+  for at, kbps in needed {
+    if kbps == 0 { continue }
+    var capacities = List<Kbps>.filled(needed.size, Int.max_value())
+    capacities[at] = kbps - 1
+    expect not meets_every_goal(drawn, capacities)
+  }
 }
 
 test "each need is enough, whatever the other links have, and a kilobit less isn't" (seed: u64) {
   var rng = random.new(seed)
   small = with_random_targets(random_scenario(seed), seed)
-  for drawn in [small, with_huge_groups(small, edit rng)] {
-    needed = needs_of(drawn).links.map(link => link.needed_kbps)
-    expect meets_every_goal(drawn, needed)
-    expect meets_every_goal(drawn, needed.map(kbps => Kbps(kbps + rng.below(1 << rng.below(60)))))
-    for at, kbps in needed {
-      if kbps == 0 { continue }
-      var capacities = List<Kbps>.filled(needed.size, Int.max_value())
-      capacities[at] = kbps - 1
-      expect not meets_every_goal(drawn, capacities)
-    }
-  }
+  expect_exact_needs(small, edit rng)
+  expect_exact_needs(with_huge_groups(small, edit rng), edit rng)
 }
 
 // Headroom
@@ -505,4 +518,48 @@ test "headroom gives the same allocation as a lower capacity does" (seed: u64) {
   })
 
   expect allocate(drawn) == allocate(Scenario { ..drawn, links })
+}
+
+test "a need includes the link's headroom, and what it takes to admit everyone doesn't" {
+  // Town has to have 20,000 kbps. 10% of 22,223 rounds up to 2,223, and so does 10% of 22,222.
+  for (capacity_kbps, short_kbps, below_goal) in [
+    (20_000, 2223, 2),
+    (22_222, 1, 1),
+    (22_223, 0, 0),
+  ] {
+    needs = needs_of(with_headroom(event([], [("core", capacity_kbps)], [town]), [10]))
+    expect needs.links == [need("core", 10_000, 22_223, short_kbps, "town")]
+    expect needs.plans == [shortfall("basic", 10, 0, below_goal)]
+  }
+}
+
+test "a link that no viewer crosses needs nothing, whatever its headroom" {
+  expect needs_of(with_headroom(event([], [("core", 500)], []), [99])).links
+    == [need("core", 0, 0, 0, none)]
+}
+
+test "its headroom can make a link's need the largest number, or too large" {
+  most = Int.max_value()
+  crowd = Group { ..town, viewers: 9_131_138_316_486_228_048, links: ["a", "b"] }
+  var drawn = with_headroom(event([], [("a", 0), ("b", 0)], [crowd]), [0, 1])
+  drawn.qualities = [Quality { name: "hd", kbps: 1 }]
+  expect needs_of(drawn).links[1] == need("b", crowd.viewers, most, most, "town")
+  drawn.groups[0].viewers += 1
+  expect needs_of(drawn) fails :too_large(:link, "b")
+  expect allocate(drawn).groups[0].refused == crowd.viewers + 1
+}
+
+test "with headroom, the needs are the same as from following each viewer" (seed: u64) {
+  drawn = with_random_headroom(with_random_targets(random_scenario(seed), seed), seed)
+  expect needs_of(drawn)
+    == Needs { links: link_needs_slowly(drawn), plans: shortfalls_slowly(drawn) }
+}
+
+test "with headroom, each need is still enough, and a kilobit less isn't" (seed: u64) {
+  var rng = random.new(seed)
+  small = with_random_headroom(with_random_targets(random_scenario(seed), seed), seed)
+  expect_exact_needs(small, edit rng)
+
+  // Headroom can make a need 100 times larger, so the groups are 2^7 times smaller.
+  expect_exact_needs(with_huge_groups(small, edit rng, bits: 43), edit rng)
 }

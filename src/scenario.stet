@@ -8,8 +8,7 @@ part proofs/scenario
 
 pub data Quality { name: Text, kbps: Rate }
 
-// The headroom is that percentage of the capacity, rounded up to a whole kilobit. No viewer uses
-// it.
+// Viewers can't use the headroom, which is that percentage of the capacity, rounded up.
 pub data Link { name: Text, capacity_kbps: Kbps, headroom_percent: HeadroomPercent = 0 }
 
 // A target is the quality that viewers are meant to get. It has no effect on an allocation.
@@ -136,6 +135,11 @@ pub fn Scenario.ladder(self) -> List<Quality> {
 pub fn usable_kbps(link: Link) -> Kbps {
   headroom = link.capacity_kbps.mul_div(link.headroom_percent, 100, :ceiling) else never
   link.capacity_kbps - headroom
+}
+
+// The least capacity that leaves this much after the link's headroom, if it fits in an Int.
+pub fn capacity_to_carry(link: Link, kbps: Kbps) -> Int? {
+  kbps.mul_div(100, 100 - link.headroom_percent, :ceiling)
 }
 
 // The Network has the same links and groups as the scenario, in the same order. Its capacities
