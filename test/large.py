@@ -42,9 +42,22 @@ def event(seed, edge_count, plan_count, sizes, core_kbps_each):
     }
 
 
+def with_headroom(scenario):
+    """Every link keeps some of its capacity free, and an edge may keep nearly all of it."""
+    rng = random.Random(0)
+    for link in scenario["links"]:
+        link["headroom_percent"] = rng.randint(1, 99 if link["name"].startswith("edge") else 30)
+
+    return scenario
+
+
+def usable(link):
+    return link["capacity_kbps"] * (100 - link.get("headroom_percent", 0)) // 100
+
+
 def check_rules(scenario, allocation):
     pairs = list(zip(scenario["groups"], allocation["groups"], strict=True))
-    capacity = {link["name"]: link["capacity_kbps"] for link in scenario["links"]}
+    capacity = {link["name"]: usable(link) for link in scenario["links"]}
     spare, spare_at_minimum = dict(capacity), dict(capacity)
     for group, share in pairs:
         admitted = sum(ceiling["viewers"] for ceiling in share["ceilings"])
@@ -187,3 +200,4 @@ run("100 million viewers", event(1, 10_000, 3, (1, 2000), 2500))
 run("a plan for nearly every group", event(2, 10_000, GROUPS, (1, 2000), 2500))
 run("huge groups, most with an edge to themselves", event(3, GROUPS, 1, (1, 10**10), 280))
 run("groups of nearly one size", event(4, 10_000, 3, (10**10, 10**10 + 5), 1500))
+run("headroom on every link", with_headroom(event(5, 10_000, 3, (1, 2000), 1500)))
