@@ -19,7 +19,7 @@ import ./src/needs {
 import ./src/rules { rises }
 import ./src/scenario {
   are_rates_of, capacity_to_carry, describes, goal_rank, lists_members, goals_of, groups_by_plan,
-  is_permitted, is_well_formed, network_of, stands_for, usable_kbps,
+  is_permitted, is_well_formed, may_carry, network_of, stands_for, usable_kbps,
 }
 import ./src/sums { sum_of_terms }
 import ./src/turns { is_due_before, made_after }
@@ -171,7 +171,7 @@ pub fn needs_of(scenario: Scenario) -> Needs fails Mistake {
   for at in 0..scenario.links.size {
     invariant links.size == at and every done in 0..at {
       need_rules.sizes_link(scenario, scenario.ladder(), scenario.links[done], links[done])
-        and need_rules.link_fits(scenario, scenario.ladder(), scenario.links[done].name)
+        and need_rules.link_fits(scenario, scenario.ladder(), scenario.links[done])
     }
 
     links.push(need_of(at, by_link[at], scenario, network, goals))
@@ -202,7 +202,7 @@ fn need_of(
   spec ladder = scenario.ladder()
   proved require is_mapped(scenario, ladder, network, goals), link < scenario.links.size
   proved require lists_users(groups, network, link, network.groups.size)
-  claim succeeds == need_rules.link_fits(scenario, ladder, scenario.links[link].name)
+  claim succeeds == need_rules.link_fits(scenario, ladder, scenario.links[link])
   claim if succeeds {
     need_rules.sizes_link(scenario, ladder, scenario.links[link], result)
   }

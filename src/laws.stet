@@ -8,7 +8,7 @@ import ./need_rules {
 import ./rules { next_move, rises, step_kbps, viewers_from }
 import ./scenario {
   Group, Link, Plan, Quality, Scenario, describes, goal_rank, has_known_targets, is_permitted,
-  is_well_formed, keeps_routes, network_of,
+  is_least_for, is_well_formed, keeps_routes, less_headroom, may_carry, network_of,
 }
 import ./sums { sum_grows }
 import ./turns { Move, is_due_before, is_real, made_after, made_through }
@@ -28,13 +28,20 @@ pub proof fn needs_are_enough(today: Scenario, ordered: Scenario) {
     if (every at, link in ordered.links { link.capacity_kbps >= needs.links[at].needed_kbps }) {
       stays_well_formed(today, ordered)
       event = Event { scenario: ordered, ladder: ordered.ladder(), allocation: allocate(ordered) }
+      loads = range_list(0, ordered.links.size)
+        .map(at => less_headroom(needs.links[at].needed_kbps, ordered.links[at].headroom_percent))
       prove every at, link in ordered.links {
-        is_need(event, link.name, needs.links[at].needed_kbps)
+        is_need(event, link.name, loads[at]) and loads[at] <= may_carry(link)
       } by {
         need_carries_over(today, event, at, needs.links[at])
+        more_capacity_leaves_more(
+          needs.links[at].needed_kbps,
+          link.capacity_kbps,
+          link.headroom_percent,
+        )
       }
 
-      goals_are_met(event, needs.links.map(need => need.needed_kbps))
+      goals_are_met(event, loads)
     }
   }
 }
@@ -88,6 +95,7 @@ pub spec fn differ_only_in_capacities(a: Scenario, b: Scenario) -> Bool {
     and a.plans == b.plans
     and a.groups == b.groups
     and a.links.map(link => link.name) == b.links.map(link => link.name)
+    and a.links.map(link => link.headroom_percent) == b.links.map(link => link.headroom_percent)
 }
 
 pub spec fn meets_every_goal(
@@ -102,10 +110,10 @@ pub spec fn meets_every_goal(
   }
 }
 
-// The link has room for all its viewers at the best quality.
+// The link has room for all its viewers at the best quality, beside its headroom.
 pub spec fn has_plenty(scenario: Scenario, ladder: [Quality], link: Link) -> Bool {
   best = ladder.last() else return true
-  link.capacity_kbps >= range_list(0, scenario.groups.size).sum(at => {
+  may_carry(link) >= range_list(0, scenario.groups.size).sum(at => {
     if scenario.groups[at].links.has(link.name) {
       scenario.groups[at].viewers * best.kbps
     } else {

@@ -2,7 +2,9 @@
 // this runs. `ladder` is the scenario's qualities from the minimum up, and a rank is a place in it.
 import ../shares { Allocation, LinkNeed, Needs, PlanShortfall, Share }
 import ./rules { step_kbps, weight_of }
-import ./scenario { Group, Link, Plan, Quality, Scenario, goal_rank, is_permitted }
+import ./scenario {
+  Group, Link, Plan, Quality, Scenario, goal_rank, is_least_for, is_permitted, less_headroom,
+}
 import ./turns { Move, is_due_before, made_through }
 
 pub spec fn sizes_every_link(scenario: Scenario, ladder: [Quality], needs: [LinkNeed]) -> Bool {
@@ -19,8 +21,11 @@ pub spec fn sizes_link(scenario: Scenario, ladder: [Quality], link: Link, need: 
       some(name) => any at in 0..scenario.groups.size {
         scenario.groups[at].name == name
           and is_last(scenario, ladder, link.name, at)
-          and need.needed_kbps
-            == kbps_through(goal_move(scenario, ladder, at), link.name, scenario, ladder)
+          and is_least_for(
+            need.needed_kbps,
+            link,
+            kbps_through(goal_move(scenario, ladder, at), link.name, scenario, ladder),
+          )
       }
       none => need.needed_kbps == 0
         and every group in scenario.groups { not has_viewers_on(group, link.name) }
@@ -55,16 +60,17 @@ pub spec fn counts_plan(
 
 // No figure passes the largest Int. Those that aren't named here are no more than one that is.
 pub spec fn all_figures_fit(scenario: Scenario, ladder: [Quality]) -> Bool {
-  (every link in scenario.links { link_fits(scenario, ladder, link.name) })
+  (every link in scenario.links { link_fits(scenario, ladder, link) })
     and every plan in scenario.plans { plan_viewers(scenario, plan.name) <= Int.max_value() }
 }
 
-pub spec fn link_fits(scenario: Scenario, ladder: [Quality], link: Text) -> Bool {
+pub spec fn link_fits(scenario: Scenario, ladder: [Quality], link: Link) -> Bool {
   ladder.size > 0
-    and admit_kbps(scenario, ladder, link) <= Int.max_value()
+    and admit_kbps(scenario, ladder, link.name) <= Int.max_value()
     and every at in 0..scenario.groups.size {
-      if is_last(scenario, ladder, link, at) {
-        kbps_through(goal_move(scenario, ladder, at), link, scenario, ladder) <= Int.max_value()
+      if is_last(scenario, ladder, link.name, at) {
+        kbps_through(goal_move(scenario, ladder, at), link.name, scenario, ladder)
+          <= less_headroom(Int.max_value(), link.headroom_percent)
       }
     }
 }

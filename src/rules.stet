@@ -1,7 +1,7 @@
 // The rules that `allocate` is proved to keep, in terms of only what it takes and what it returns.
 // None of this runs.
 import ../shares { Allocation, Ceiling, LinkLoad, Share }
-import ./scenario { Group, Quality, Scenario, is_permitted }
+import ./scenario { Group, Quality, Scenario, is_permitted, may_carry }
 import ./turns { Move, made_after }
 
 // The allocation has the scenario's groups and links, in order. The other rules take that as given.
@@ -12,13 +12,14 @@ pub spec fn lines_up(scenario: Scenario, allocation: Allocation) -> Bool {
     and every at, link in scenario.links { allocation.links[at].name == link.name }
 }
 
-// No link carries more than its capacity, and the figures that are reported for it are exact.
+// No link carries more than its capacity less its headroom, and the figures that are reported for
+// it are exact.
 pub spec fn is_within_capacity(scenario: Scenario, allocation: Allocation) -> Bool {
   lines_up(scenario, allocation) and every at, link in scenario.links {
     carried = kbps_on(link.name, scenario.groups, allocation.groups)
-    carried <= link.capacity_kbps
+    carried <= may_carry(link)
       and allocation.links[at].used_kbps == carried
-      and allocation.links[at].spare_kbps == link.capacity_kbps - carried
+      and allocation.links[at].spare_kbps == may_carry(link) - carried
   }
 }
 
@@ -30,7 +31,7 @@ pub spec fn admits_before_upgrading(scenario: Scenario, allocation: Allocation) 
     share.refused == 0 or any link in scenario.links {
       share.limited_by == link.name and every quality in scenario.qualities {
         (viewers_on(link.name, scenario.groups, allocation.groups) + 1) * quality.kbps
-          > link.capacity_kbps
+          > may_carry(link)
       }
     }
   }

@@ -26,8 +26,8 @@ expect_output '7 at sd
 # of their own on the library's.
 cat > src/main.stet <<'END'
 import streaming/shares {
-  Allocation, Ceiling, Group, Kbps, Kind, Link, LinkLoad, LinkNeed, Mistake, Needs, Plan,
-  PlanShortfall, Quality, Rate, Scenario, Share, Viewers, Weight, allocate, needs_of,
+  Allocation, Ceiling, Group, HeadroomPercent, Kbps, Kind, Link, LinkLoad, LinkNeed, Mistake, Needs,
+  Plan, PlanShortfall, Quality, Rate, Scenario, Share, Viewers, Weight, allocate, needs_of,
 }
 
 fn event(viewers: Viewers, kbps: Rate, weight: Weight, capacity_kbps: Kbps) -> Scenario {
@@ -37,6 +37,11 @@ fn event(viewers: Viewers, kbps: Rate, weight: Weight, capacity_kbps: Kbps) -> S
     links: [Link { name: "core", capacity_kbps }],
     groups: [Group { name: "town", viewers, links: ["core"], plan: "basic" }],
   }
+}
+
+fn with_headroom(take scenario: Scenario, headroom_percent: HeadroomPercent) -> Scenario {
+  for edit link in scenario.links { link.headroom_percent = headroom_percent }
+  scenario
 }
 
 fn allocate_safely(scenario: Scenario) -> Allocation {
@@ -63,6 +68,8 @@ fn main() {
   need: LinkNeed = needs.links[0]
   shortfall: PlanShortfall = needs.plans[0]
   Console.print("{need.short_kbps} short, for {shortfall.refused} of {shortfall.viewers}")
+  careful = allocate_safely(with_headroom(scenario, 30)).links[0]
+  Console.print("with headroom, {careful.used_kbps} used and {careful.spare_kbps} spare")
   _ = allocate(Scenario { ..scenario, plans: [] }) catch mistake {
     Console.print("{missing_kind(mistake)?.name else "-"}: {mistake}")
   }
@@ -71,6 +78,7 @@ END
 
 expect_output "1 refused, 2 admitted, 5 spare
 5 short, for 1 of 3
+with headroom, 10 used and 7 spare
 plan: group 'town': there is no plan named 'basic'"
 
 # The library's proofs are made again in the caller's project, and have to hold there too.

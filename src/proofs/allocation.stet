@@ -88,7 +88,7 @@ spec fn reports(loads: [LinkLoad], links: [Link], spare: [Kbps]) -> Bool {
   loads.size == links.size == spare.size and every at, link in links {
     loads[at].name == link.name
       and loads[at].spare_kbps == spare[at]
-      and loads[at].used_kbps == link.capacity_kbps - spare[at]
+      and loads[at].used_kbps == may_carry(link) - spare[at]
   }
 }
 

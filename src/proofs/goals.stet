@@ -45,12 +45,12 @@ proof fn need_carries_over(today: Scenario, event: Event, link: Int, need: LinkN
   require sizes_link(today, event.ladder, today.links[link], need)
 
   spec name = today.links[link].name
-  claim is_need(event, name, need.needed_kbps)
+  spec load = less_headroom(need.needed_kbps, today.links[link].headroom_percent)
+  claim is_need(event, name, load), is_least_for(need.needed_kbps, today.links[link], load)
 
   if range_list(0, today.groups.size).first_where(at => {
     is_last(today, event.ladder, name, at)
-      and need.needed_kbps
-        == kbps_through(goal_move(today, event.ladder, at), name, today, event.ladder)
+      and load == kbps_through(goal_move(today, event.ladder, at), name, today, event.ladder)
   }) is some(at) {
     capacities_play_no_part(
       today,
@@ -87,7 +87,7 @@ proof fn step_is_counted(event: Event, at: Int, rank: Int) {
 
 // A link's load as a move is due
 
-// Viewers who were held back, with all of their group waiting, crossed a link whose capacity is
+// Viewers who were held back, with all of their group waiting, crossed a link that may carry
 // less than it would have carried just after their move if no link were ever full.
 proof fn held_back_by_a_small_link(event: Event, at: Int, rank: Int) {
   require is_allocated(event), may_take(event, at, rank)
@@ -98,7 +98,7 @@ proof fn held_back_by_a_small_link(event: Event, at: Int, rank: Int) {
 
   claim any link in event.scenario.links {
     event.scenario.groups[at].links.has(link.name)
-      and link.capacity_kbps < kbps_through(move, link.name, event.scenario, event.ladder)
+      and may_carry(link) < kbps_through(move, link.name, event.scenario, event.ladder)
   }
 
   if event.allocation.links.find_where(link => {
@@ -172,11 +172,16 @@ proof fn load_only_grows(event: Event, move: Move, link: Text, at: Int) {
 
 // Enough
 
+proof fn more_capacity_leaves_more(smaller: Int, larger: Int, percent: Int) {
+  require smaller <= larger, 0 <= percent <= 100
+  claim less_headroom(smaller, percent) <= less_headroom(larger, percent)
+}
+
 spec fn has_needs(event: Event, needs: [Int]) -> Bool {
   require event.ladder.size > 0
 
   needs.size == event.scenario.links.size and every at, link in event.scenario.links {
-    is_need(event, link.name, needs[at]) and needs[at] <= link.capacity_kbps
+    is_need(event, link.name, needs[at]) and needs[at] <= may_carry(link)
   }
 }
 
@@ -219,7 +224,7 @@ proof fn all_get_as_far(event: Event, needs: [Int], at: Int, rank: Int) {
     prove not is_due_before(goal_move(event.scenario, event.ladder, at), move)
     if event.scenario.links.find_where(link => {
       event.scenario.groups[at].links.has(link.name)
-        and link.capacity_kbps < kbps_through(move, link.name, event.scenario, event.ladder)
+        and may_carry(link) < kbps_through(move, link.name, event.scenario, event.ladder)
     }) is some(link) {
       need_covers(event, move, at, event.scenario.links[link].name, needs[link])
     }

@@ -16,7 +16,7 @@ proof fn steps_are_no_more(event: Event, move: Move, at: Int, count: Int) {
 
 proof fn plenty_is_enough(event: Event, move: Move, link: Link) {
   require is_allocated(event), has_plenty(event.scenario, event.ladder, link)
-  claim kbps_through(move, link.name, event.scenario, event.ladder) <= link.capacity_kbps
+  claim kbps_through(move, link.name, event.scenario, event.ladder) <= may_carry(link)
 
   best = event.ladder[event.ladder.size - 1].kbps
   prove every at, group in event.scenario.groups {
@@ -33,7 +33,7 @@ spec fn is_just_short(event: Event, link: Int, last: Int) -> Bool {
     and 0 <= link < scenario.links.size
     and 0 <= last < scenario.groups.size
     and has_viewers_on(scenario.groups[last], scenario.links[link].name)
-    and scenario.links[link].capacity_kbps + 1 == kbps_through(
+    and may_carry(scenario.links[link]) + 1 == kbps_through(
       goal_move(scenario, event.ladder, last),
       scenario.links[link].name,
       scenario,
@@ -57,7 +57,7 @@ proof fn earlier_moves_are_made(event: Event, link: Int, last: Int, at: Int, ran
   if is_due_before(move, goal_move(event.scenario, event.ladder, last)) {
     load_only_grows(event, move, event.scenario.links[link].name, last)
     if event.scenario.links.find_where(each => {
-      each.capacity_kbps < kbps_through(move, each.name, event.scenario, event.ladder)
+      may_carry(each) < kbps_through(move, each.name, event.scenario, event.ladder)
     }) is some(small) {
       if small != link { plenty_is_enough(event, move, event.scenario.links[small]) }
     }
@@ -130,11 +130,7 @@ proof fn last_viewer_misses(event: Event, link: Int, last: Int) {
 
 proof fn a_goal_is_missed(event: Event, link: Int) {
   require is_allocated(event), 0 <= link < event.scenario.links.size
-  require is_need(
-    event,
-    event.scenario.links[link].name,
-    event.scenario.links[link].capacity_kbps + 1,
-  )
+  require is_need(event, event.scenario.links[link].name, may_carry(event.scenario.links[link]) + 1)
   require every at, other in event.scenario.links {
     at == link or has_plenty(event.scenario, event.ladder, other)
   }

@@ -4,7 +4,8 @@ part of scenario
 pub spec fn describes(network: Network, scenario: Scenario, ladder: [Quality]) -> Bool {
   is_permutation(ladder, scenario.qualities)
     and are_rates_of(network.rates, ladder)
-    and network.capacities == scenario.links.map(link => link.capacity_kbps)
+    and network.capacities.size == scenario.links.size
+    and (every at, link in scenario.links { network.capacities[at] == may_carry(link) })
     and network.groups.size == scenario.groups.size
     and every at in 0..scenario.groups.size {
       stands_for(network.groups[at], scenario.groups[at], scenario, ladder)
