@@ -69,6 +69,7 @@ pub fn allocate(scenario: Scenario) -> Allocation fails Mistake {
   claim never panics except ["deep recursion"]  // `Links.play` recurses, at most 64 deep.
   claim succeeds == is_well_formed(scenario)
   claim if succeeds { rules.is_within_capacity(scenario, result) }
+  claim if succeeds { rules.keeps_headroom_free(scenario, result) }
   claim if succeeds { rules.admits_before_upgrading(scenario, result) }
   claim if succeeds { rules.leaves_no_step(scenario, result) }
   claim if succeeds { rules.places_every_viewer(scenario, result) }

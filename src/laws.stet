@@ -13,7 +13,7 @@ import ./scenario {
 import ./sums { sum_grows }
 import ./turns { Move, is_due_before, is_real, made_after, made_through }
 
-part proofs/loads, proofs/goals, proofs/padding, proofs/targets
+part proofs/loads, proofs/goals, proofs/padding, proofs/same_network
 
 // If every link has at least its need, every viewer gets their goal or better.
 pub proof fn needs_are_enough(today: Scenario, ordered: Scenario) {
@@ -77,6 +77,27 @@ pub proof fn targets_change_nothing(a: Scenario, b: Scenario) {
 
   is_still_well_formed(a, b)
   network_is_the_same(a, b, a.ladder(), network_of(a), network_of(b))
+}
+
+// The allocation is just what taking each link's headroom off its capacity by hand would give.
+pub proof fn headroom_is_as_by_hand(a: Scenario, by_hand: Scenario) {
+  require has_headroom_taken_off(a, by_hand), is_well_formed(a)
+  claim allocate(a) == allocate(by_hand)
+
+  is_still_well_formed(a, by_hand)
+  network_is_the_same(a, by_hand, a.ladder(), network_of(a), network_of(by_hand))
+}
+
+pub spec fn has_headroom_taken_off(a: Scenario, by_hand: Scenario) -> Bool {
+  a.qualities == by_hand.qualities
+    and a.plans == by_hand.plans
+    and a.groups == by_hand.groups
+    and a.links.size == by_hand.links.size
+    and every at, link in by_hand.links {
+      link.name == a.links[at].name
+        and link.capacity_kbps == may_carry(a.links[at])
+        and link.headroom_percent == 0
+    }
 }
 
 pub spec fn differ_only_in_targets(a: Scenario, b: Scenario) -> Bool {

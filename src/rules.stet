@@ -23,6 +23,14 @@ pub spec fn is_within_capacity(scenario: Scenario, allocation: Allocation) -> Bo
   }
 }
 
+// At least the share of each link that was asked for stays free, however that's rounded.
+pub spec fn keeps_headroom_free(scenario: Scenario, allocation: Allocation) -> Bool {
+  lines_up(scenario, allocation) and every link in scenario.links {
+    free = link.capacity_kbps - kbps_on(link.name, scenario.groups, allocation.groups)
+    free * 100 >= link.capacity_kbps * link.headroom_percent
+  }
+}
+
 // Viewers are refused only if the group's limiting link couldn't take one more at any quality, even
 // with everyone on it at that same quality. That includes the minimum, so upgrades aren't the
 // cause.

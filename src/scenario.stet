@@ -123,6 +123,8 @@ pub spec fn goal_rank(scenario: Scenario, ladder: [Quality], group: Group) -> In
 
 // What's left of a capacity when that percentage of it, rounded up, is kept free.
 pub spec fn less_headroom(capacity: Int, percent: Int) -> Int {
+  claim if percent == 0 { result == capacity }
+
   capacity - (capacity * percent).ceil_div(100)
 }
 

@@ -1,8 +1,13 @@
-// Why targets can't sway an allocation: the network is the same without them.
+// Why an allocation is the same without targets, or with the headroom taken off by hand: so is the
+// network.
 part of laws
 
+spec fn are_variants(a: Scenario, b: Scenario) -> Bool {
+  differ_only_in_targets(a, b) or has_headroom_taken_off(a, b)
+}
+
 proof fn is_still_well_formed(a: Scenario, b: Scenario) {
-  require differ_only_in_targets(a, b), is_well_formed(a), has_known_targets(b)
+  require are_variants(a, b), is_well_formed(a), has_known_targets(b)
   claim is_well_formed(b), a.ladder() == b.ladder()
 }
 
@@ -21,9 +26,7 @@ proof fn audience_is_the_same(
   second: Network,
   at: Int,
 ) {
-  require differ_only_in_targets(a, b),
-    is_network_of(first, a, ladder),
-    is_network_of(second, b, ladder)
+  require are_variants(a, b), is_network_of(first, a, ladder), is_network_of(second, b, ladder)
   require 0 <= at < a.groups.size
   claim first.groups[at] == second.groups[at]
 
@@ -39,9 +42,7 @@ proof fn network_is_the_same(
   first: Network,
   second: Network,
 ) {
-  require differ_only_in_targets(a, b),
-    is_network_of(first, a, ladder),
-    is_network_of(second, b, ladder)
+  require are_variants(a, b), is_network_of(first, a, ladder), is_network_of(second, b, ladder)
   claim first == second
 
   prove every at in 0..a.groups.size { first.groups[at] == second.groups[at] } by {
