@@ -115,6 +115,8 @@ fn main() {
 }
 ```
 
+To keep some of a link free, add a field such as `headroom_percent: 10` to its `Link`.
+
 `allocate` fails with a `Mistake` if there are no qualities, two qualities have the same rate, a
 name is repeated or unknown, or a group lists a link twice. An unknown target counts, even on a plan
 that no group has.
@@ -138,7 +140,11 @@ else the first such plan, and the scenario can still be allocated.
 These are proved of `allocate`, for every scenario. [src/rules.stet](src/rules.stet) has the exact
 statements, and [src/turns.stet](src/turns.stet) has the order of the turns.
 
-- No link carries more than its capacity, and the used and spare figures are exact.
+- No link carries more than its capacity less its headroom, so at least that percentage of it stays
+  free. The used and spare figures are exact, and with the headroom they add up to the capacity.
+  Below, a link's room and what's left never include its headroom.
+- The allocation is just what taking each link's headroom off its capacity by hand would give
+  ([src/laws.stet](src/laws.stet)).
 - A viewer is refused only if a link on their route couldn't take one more even with everyone on it
   at the minimum quality. So no upgrade costs anyone their place.
 - At the end, no viewer could be admitted or move to a better permitted quality on what's left.
@@ -163,7 +169,7 @@ These are proved of targets and `needs_of`, for every scenario. [src/laws.stet](
 states the first three, and [src/need_rules.stet](src/need_rules.stet) the others.
 
 - If every link has at least its need, the allocation gives every viewer their goal or better,
-  however much more some links have.
+  however much more some links have. Each link is taken to keep its `headroom_percent`.
 - No need is padded. With one kilobit less on that link, and room on all the others for all their
   viewers at the best quality, somebody misses their goal.
 - Adding, changing or removing a valid target never changes an allocation.
@@ -173,14 +179,15 @@ states the first three, and [src/need_rules.stet](src/need_rules.stet) the other
 
 The proofs start at the `Scenario` that a function is given, and stop at the `Allocation` or `Needs`
 that it returns. They take Stet's standard library as correct, including its sorts. The range of
-each number, such as a weight being at least 1, is part of its type. The command checks it as it
-reads the JSON, and a caller in Stet who breaks it gets a compile error or a panic while building
-the `Scenario`.
+each number, such as a weight being at least 1 or a `headroom_percent` at most 99, is part of its
+type. The command checks it as it reads the JSON, and a caller in Stet who breaks it gets a compile
+error or a panic while building the `Scenario`.
 
 These are only tested:
 
 - That the first link on the route is named, if several have no room for the same viewer.
 - Which `Mistake` is reported, and the names in it, such as the first link that's too large.
+- That a scenario with no headroom gets the answers that it did before links could have any.
 - That another project can add the library and use it.
 - The command: reading JSON, printing the answer, and its exit codes.
 - Speed. A hundred million viewers, in 100,000 groups on 10,000 links, were measured at under a
@@ -190,7 +197,8 @@ These are only tested:
 
 The tests also check who goes first without using the claims. They compare whole allocations with a
 model that follows each viewer, and one turn's sharing with exact models, for groups of up to about
-10^18 viewers. [test/large.py](test/large.py) checks every group that's held back in four events of
+10^18 viewers. [test/large.py](test/large.py) checks every group that's held back in five events of
 100,000 groups, through the built command. The needs are compared with a model that follows each
 viewer too. They're also tried by allocating with just what's needed, and with a kilobit less, on
-huge groups and on those four events.
+huge groups and on those five events. One of the events has headroom, and the allocations and the
+needs are compared with their models both with it and without.
