@@ -227,8 +227,10 @@ pub fn climb(network: Network) -> Outcome {
     invariant keeps_admission(admitted, placements)
     invariant has_taken(steps, start, placements)
 
-    // Only whole turns have been taken, and nobody has lost a step to a later one.
+    // Only whole turns have been taken.
     invariant is_between_turns(network, steps, start)
+
+    // Nobody has lost a step to a later one.
     invariant has_kept_turns(network, placements, links.spare)
 
     var end = start + 1

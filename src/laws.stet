@@ -26,7 +26,6 @@ pub proof fn needs_are_enough(today: Scenario, ordered: Scenario) {
 
   if needs_of(today) returns needs {
     if (every at, link in ordered.links { link.capacity_kbps >= needs.links[at].needed_kbps }) {
-      stays_well_formed(today, ordered)
       event = Event { scenario: ordered, ladder: ordered.ladder(), allocation: allocate(ordered) }
       loads = range_list(0, ordered.links.size)
         .map(at => less_headroom(needs.links[at].needed_kbps, ordered.links[at].headroom_percent))

@@ -217,7 +217,6 @@ proof fn all_get_as_far(event: Event, needs: [Int], at: Int, rank: Int) {
   claim stop(event, at, rank).served == event.scenario.groups[at].viewers
 
   if rank > 0 { all_get_as_far(event, needs, at, rank - 1) }
-  step_is_counted(event, at, rank)
   move = stop(event, at, rank)
   if move.served < move.waiting {
     held_back_by_a_small_link(event, at, rank)

@@ -475,6 +475,7 @@ proof fn round_is_in_order(
       }
     }
   } by {
+    // Whoever is still waiting is due in a later round than anyone who has been served.
     rounds_are_in_order(requests, at, grants[at].viewers, other, grants[other].viewers - 1, span)
   }
 }
