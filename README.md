@@ -70,7 +70,7 @@ target:
 
 | Figure | What it is |
 |-|-|
-| `admit_kbps` | What the link would carry with all its viewers at the minimum. That includes no headroom |
+| `admit_kbps` | What the link would carry with all its viewers at the minimum. Headroom isn't added to it |
 | `needed_kbps` | What it would carry if no link were ever full, just after the last viewer who crosses it reaches their goal. With headroom, it's the least capacity that leaves that much to share |
 | `short_kbps` | The need less the link's capacity, or 0 if the capacity covers it |
 | `set_by` | That last viewer's group, whose target is the one that costs. With no viewers it's "-", or null in JSON |
