@@ -45,3 +45,50 @@ kbps in each.
 ### Seen, and too unlikely to count
 - Time can grow with the square of a route's length. One made-up route of 40,000 links took 39 s.
 - In the tables, a link that's named "-" looks like no limit. `--json` tells them apart.
+
+## 2027-01-09: second review, after the needs and headroom
+
+**No bug was found.**
+
+### Tried
+- 10,000 random scenarios through the command, against a new model in exact fractions that follows
+  each viewer: the allocation and the needs, as tables and as JSON. They had headroom, targets, many
+  ties and numbers near the largest, and 1,076 had a need that's too large. All agreed. Ordering
+  just the needs then met every goal.
+- Twenty odd values of `headroom_percent`, misspelled and repeated fields, odd names and encodings,
+  and JSON that's cut short, doubled, nested or the command's own output. Also a slow pipe, a
+  symbolic link, a full disk, and closed input and output.
+- Twenty large events, with and without `--needs`. 100,000 groups on trees and chains took under a
+  second, whatever the groups' sizes and order. A million groups took 3 s, 200 qualities 3 to 4 s,
+  and routes of 100 links 3 to 8 s.
+- A caller's project: 100,000 groups in a test and in a build, a round trip through JSON,
+  `stet prove` and `stet prove deps`.
+- Each sentence that README.md calls proved, against its claims. Only the words on `set_by` said
+  more than they do (see 2).
+
+### For the owner to decide
+The program does what the tickets and NOTES.md say in each of these, but a user could be hurt.
+1. **A link that's ordered at its `admit_kbps` still refuses viewers, if it has headroom.** In
+   examples/targets.json, give island 10% headroom and its `admit_kbps` of 2,400,000. It refuses 300
+   of 3,000 viewers. No figure gives the 2,666,667 that would admit them, though the next column,
+   `needed_kbps`, does include headroom. This is NOTES.md's open question 2.
+2. **Lowering the target of the `set_by` group may save almost nothing.** In examples/targets.json,
+   core's need of 90,000,000 is set by city-web. With city-web's target at 360p it's 89,994,900,
+   because island is just behind. With island's lowered too, it's 44,500,000. The alternative is to
+   name every group whose goal is in that last turn.
+3. **One viewer can double a need.** Add to that example a group of one basic viewer on core, with
+   the target 4k. Core's need goes from 90,000,000 to 207,535,000, since everyone who's due earlier
+   is upgraded first. `set_by` does name that group.
+4. **Buying part of what's short can make things worse,** as README.md warns. The qualities here are
+   1,000, 2,000 and 4,000 kbps, basic has weight 1 and the middle one as its target, and premium has
+   weight 3. With a viewer of each on a link, both meet their goals at 4,000 kbps, but the basic one
+   misses at 5,000. With 1,000 of each on a core of 3,000,000, enlarging premium's own edge link
+   from 1,000,000 to 4,000,000 puts all the basic viewers below their goal. `--needs` shows core as
+   short throughout, and the allocation alone gives no hint.
+5. **A Stet caller who gives a `headroom_percent` of 100 at run time gets a panic,** and not a
+   `Mistake` that they could catch. README.md says so, and every ranged number is the same.
+
+### Seen, and too small to count
+- The ticket says that callers who don't set headroom have nothing to change. One who matches
+  `Link { name, capacity_kbps }` now gets a compile error that says to add `..`, as any new field
+  would cause. Code that builds a `Link` or reads its fields is unaffected.
