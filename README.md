@@ -73,7 +73,7 @@ target:
 | `admit_kbps` | What the link would carry with all its viewers at the minimum. Headroom isn't added to it |
 | `needed_kbps` | What it would carry if no link were ever full, just after the last viewer who crosses it reaches their goal. With headroom, it's the least capacity that leaves that much to share |
 | `short_kbps` | The need less the link's capacity, or 0 if the capacity covers it |
-| `set_by` | That last viewer's group, whose target is the one that costs. With no viewers it's "-", or null in JSON |
+| `set_by` | That last viewer's group. With no viewers it's "-", or null in JSON |
 | `viewers` | The total of the plan's groups |
 | `refused` | How many of them are refused under today's capacities |
 | `below_goal` | How many are admitted today with a ceiling below their own group's goal |
@@ -82,6 +82,9 @@ Give every link at least its need, and every viewer gets their goal or better. A
 than viewers times rate, because it includes every upgrade that's due earlier, even past someone's
 goal. Above, 28,000 viewers at 720p would be 70,000,000 kbps on core, but city-tv's 8,000 premium
 viewers go up to 1080p before any basic viewer gets 720p.
+
+`set_by` names only one group, and others may be just behind it. Lowering city-web's target to 360p
+saves only 5,100 kbps on core, because island's viewers there still need 720p.
 
 A need is real capacity, to order, so it includes the link's headroom. With 10% headroom, core would
 need 100,000,000 kbps in order to carry those 90,000,000.
@@ -138,42 +141,44 @@ else the first such plan, and the scenario can still be allocated.
 ## What's proved, and what's tested
 
 These are proved of `allocate`, for every scenario. [src/rules.stet](src/rules.stet) has the exact
-statements, and [src/turns.stet](src/turns.stet) has the order of the turns.
+statements, and [src/turns.stet](src/turns.stet) has the order of the turns. Headroom never counts
+as room on a link.
 
 - No link carries more than its capacity less its headroom, so at least that percentage of it stays
   free. The used and spare figures are exact, and with the headroom they add up to the capacity.
-  Below, a link's room and what's left never include its headroom.
 - The allocation is just what taking each link's headroom off its capacity by hand would give
   ([src/laws.stet](src/laws.stet)).
-- A viewer is refused only if a link on their route couldn't take one more even with everyone on it
-  at the minimum quality. So no upgrade costs anyone their place.
-- At the end, no viewer could be admitted or move to a better permitted quality on what's left.
+- A viewer is refused only if a link on their route would have no room for them even with all its
+  admitted viewers at the minimum quality. So no upgrade costs anyone their place.
+- At the end, the spare capacity couldn't admit one more viewer, or give anyone a better quality
+  that they can play.
 - Every viewer is either refused or has one ceiling, which is within their device's limit.
-- A group's limiting link is on its route, and has no room for its worst-off viewers to move up. A
-  group has none just when all its viewers have the best that they can play.
-- Nobody loses their place to someone who was due later, in the order that the policy gives. A viewer
-  is left below a quality that they could play only if a link on their route would have no room for
-  their next step even with every later move taken back. The limiting link is such a link for the
-  group's worst-off viewers, and never one that only filled up afterward.
-- Where one group crosses all the links that another does:
-  - If it's on a lighter plan, none of its viewers has a better picture than an admitted viewer of
-    the other, unless that viewer already has the best that they can play.
-  - If the other has viewers refused, it gets no larger a share admitted, give or take one viewer.
-    That viewer is for each group, so many tiny groups can together take far more than their share.
-- Of two groups with the same size, links, weight and device limit, the one that's listed first has
-  as many viewers at each quality or better as the other, or one more.
-- It rejects just the scenarios that have one of the mistakes listed for it above. It always
-  finishes, and can't panic, unless it runs out of memory or stack.
+- Nobody loses a step to someone who was due later under the policy. A viewer stops short of the best
+  that they can play only if a link on their route had no room for their next step when it was due.
+- A group's limiting link is one that stopped its worst-off viewers in that way, and never one that
+  only filled up afterward. A group has no limiting link just when all its viewers have the best
+  that they can play.
+- Say that group A crosses every link that group B does, and perhaps more.
+  - If A's plan is lighter, no viewer in A has a better picture than an admitted viewer in B, unless
+    the one in B already has the best that they can play.
+  - If B has viewers refused, A gets no larger a share admitted than B, give or take one viewer.
+    Each group may have that extra viewer, so many tiny groups can together take far more than
+    their share.
+- Two groups with the same size, links, weight and device limit get nearly the same. The one that's
+  listed first has as many viewers at each quality or better as the other, or one more.
+- `allocate` rejects just the scenarios that have one of the mistakes listed under "The library". It
+  always finishes, and can't panic, unless it runs out of memory or stack.
 
 These are proved of targets and `needs_of`, for every scenario. [src/laws.stet](src/laws.stet)
 states the first three, and [src/need_rules.stet](src/need_rules.stet) the others.
 
 - If every link has at least its need, the allocation gives every viewer their goal or better,
-  however much more some links have. Each link is taken to keep its `headroom_percent`.
-- No need is padded. With one kilobit less on that link, and room on all the others for all their
-  viewers at the best quality, somebody misses their goal.
+  however much more some links have. That's so as long as only the capacities change, and not a
+  `headroom_percent` or anything else.
+- No need is padded. Give one link a kilobit less than its need, and every other link room for all
+  its viewers at the best quality, and somebody misses their goal.
 - Adding, changing or removing a valid target never changes an allocation.
-- Each link's and plan's figures are exactly what the table above says, and so is `set_by`.
+- Every figure, and `set_by`, is exactly what the table under "What each link needs" says.
 - `needs_of` rejects just the scenarios that `allocate` does, and those with a figure that's too
   large. It too always finishes, and can't panic, unless it runs out of memory or stack.
 
