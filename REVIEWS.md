@@ -92,3 +92,51 @@ The program does what the tickets and NOTES.md say in each of these, but a user 
 - The ticket says that callers who don't set headroom have nothing to change. One who matches
   `Link { name, capacity_kbps }` now gets a compile error that says to add `..`, as any new field
   would cause. Code that builds a `Link` or reads its fields is unaffected.
+
+## 2027-01-09: third review, where the second didn't look
+
+**No bug was found.**
+
+### Tried
+- 5,000 random scenarios with many ties, and groups of up to 10^14 viewers, each changed in ways
+  that shouldn't matter: qualities, plans and links reordered, all weights multiplied, and the whole
+  put inside an unrelated event. Each link was also given a twin, later on the route, which must
+  never be named. No group's answer or link's figure changed. Cutting each link to what it used kept
+  every ceiling, and every group that missed its goal was limited by a link that `--needs` calls
+  short.
+- 60,000 scenarios with damaged or oddly written JSON, against a separate reader of README.md's
+  format. The command accepted just the 7,903 that are valid, and read them the same way. It
+  rejected each of the others with 1 and a one-line message.
+- Both of those again on the program that `stet release` builds, with the same results.
+- Odd options, a file name that isn't UTF-8, a named pipe, and input and output that don't block.
+- 25 large events, such as meshes with every link at its need, a kilobit short or exactly full,
+  50,000 qualities, 300,000 unused links, and long or wide names. All took under 2 s but one, built
+  to be slow with 20-link routes and groups of 10^15 viewers, which took 6 s.
+- A caller's project: 2,000 tasks at once, 10^18 viewers in a test, generated scenarios, and a
+  Python package built on the library and called from eight threads. Its 2,000 answers matched the
+  command's.
+
+### For the owner to decide
+The program follows its policy in each of these, but a user could be hurt.
+1. **One kilobit in a quality's rate can swing the answer.** Round rates and weights often tie, and
+   the least change decides who takes the whole turn. In examples/targets.json, make 4k 15,001 kbps
+   in place of 15,000. City-tv goes from 1,127 viewers at 4k to none, and city-web from 1,692 at
+   1080p to 6,200. With basic's target at 1080p, core needs 127,500,000 if 4k is 15,001, but
+   207,500,000 if it's 15,000. So an order that's based on an estimated rate can be far too small.
+   README.md could warn of that.
+2. **Enlarging a limiting link can refuse more viewers in all.** At 800 kbps, links a, b and c each
+   have room for 1,000, and a group of 1,000 of their own. A group of 10,000 crosses all three, and
+   is limited by a fourth link with room for 100. In all, 10,200 are refused. Give that link room
+   for 1,000, and 11,818 are. This follows from even admission, which is settled, but README.md only
+   warns that a larger link can cost viewers their goal, and not their place.
+3. **Offering another quality can put viewers below their goal, though it's nobody's target.** Add
+   1440p at 7,000 kbps to examples/targets.json. Core's need goes from 90,000,000 to 106,000,000,
+   and 295 of city-web's viewers drop to 360p.
+4. **A Stet caller who reads a `Scenario` with `json.decode` loses a misspelled limit silently.**
+   With `"headroom": 10` for `"headroom_percent": 10`, a link of 201 kbps carried 201 in place of
+   179. The command rejects that, as it uses `json.decode_strict`. README.md doesn't tell callers to.
+
+### Seen, and too small to count
+- A caller can write an `Allocation` or a `Share` as JSON, but a `LinkLoad` by itself is a compile
+  error.
+- A whole number that's written `1e8` or `100000000.0` is rejected, with a message that says why.
