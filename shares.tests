@@ -399,12 +399,13 @@ test "the needs are the same as from following each viewer" (seed: u64) {
     == Needs { links: link_needs_slowly(drawn), plans: shortfalls_slowly(drawn) }
 }
 
-fn meets_every_goal(scenario: Scenario, capacities: [Kbps]) -> Bool {
-  links = List.filled_by(capacities.size, at => {
-    Link { ..scenario.links[at], capacity_kbps: capacities[at] }
-  })
+fn with_capacities(take scenario: Scenario, capacities: [Kbps]) -> Scenario {
+  for at, kbps in capacities { scenario.links[at].capacity_kbps = kbps }
+  scenario
+}
 
-  for at, share in allocate(Scenario { ..scenario, links }).groups {
+fn meets_every_goal(scenario: Scenario, capacities: [Kbps]) -> Bool {
+  for at, share in allocate(with_capacities(scenario, capacities)).groups {
     goal = goal_slowly(scenario, scenario.groups[at])
     if share.refused > 0 or share.ceilings.any(ceiling => ceiling.kbps < goal) { return false }
   }
@@ -562,4 +563,24 @@ test "with headroom, each need is still enough, and a kilobit less isn't" (seed:
 
   // Headroom can make a need 100 times larger, so the groups are 2^7 times smaller.
   expect_exact_needs(with_huge_groups(small, edit rng, bits: 43), edit rng)
+}
+
+// Admitting everyone
+
+fn refused_with(scenario: Scenario, capacities: [Kbps]) -> List<Viewers> {
+  allocate(with_capacities(scenario, capacities)).groups.map(share => share.refused)
+}
+
+test "an admit figure is rounded up once for the link, and not for each group" {
+  groups = List.filled_by(10, at => Group { ..town, name: "g{at}", viewers: 1, target: "sd" })
+  drawn = with_headroom(event([], [("core", 11_112)], groups), [10])
+  expect needs_of(drawn).links == [need("core", 11_112, 11_112, 0, "g9")]
+  expect refused_with(drawn, [11_112]) == [0, 0, 0, 0, 0, 0, 0, 0, 0, 0]
+  expect refused_with(drawn, [11_111]) == [0, 0, 0, 0, 0, 0, 0, 0, 0, 1]
+}
+
+test "an admit figure includes headroom on a link that has no capacity today" {
+  pair = Group { ..town, viewers: 2, target: "sd" }
+  expect needs_of(with_headroom(event([], [("core", 0)], [pair]), [99])).links
+    == [need("core", 200_000, 200_000, 200_000, "town")]
 }

@@ -291,3 +291,69 @@ test "--needs includes a link's headroom, and none of that is padding" with scen
     expect short.contains("basic     15,000        0           1\n")
   })
 }
+
+fn with_island_at(capacity_kbps: Int) -> Text {
+  with_targets.replace(" 2000000}", " {capacity_kbps}, " + `"headroom_percent": 10}`)
+}
+
+const needs_with_headroom = """
+  link    admit kbps  needed kbps  short kbps  set by
+  core    22,400,000   90,000,000           0  city-web
+  city    20,000,000   82,500,000           0  city-web
+  island   2,666,667    8,333,334   6,333,334  island
+
+  plan     viewers  refused  below goal
+  basic     15,000      750       2,250
+  premium   13,000        0           0
+
+  """
+
+test "a link with headroom admits everyone at its admit figure, and not below it" with scenarios {
+  with_tool(() => {
+    expect run_command("--needs", input: with_island_at(2_000_000))
+      == CommandResult { stdout: needs_with_headroom }
+    enough = run_command("--needs", input: with_island_at(2_666_667)).stdout
+    expect enough.contains("island   2,666,667 ") and enough.contains("basic     15,000        0 ")
+    short = run_command("--needs", input: with_island_at(2_666_666)).stdout
+    expect short.contains("island   2,666,667 ") and short.contains("basic     15,000        1 ")
+  })
+}
+
+const town_on_two_links = """
+  \{"qualities": [\{"name": "sd", "kbps": 1000}, \{"name": "hd", "kbps": 2000},
+                 \{"name": "uhd", "kbps": 4000}],
+   "plans": [\{"name": "basic", "weight": 1, "target": "hd"}],
+   "links": [\{"name": "core", "capacity_kbps": 20000},
+             \{"name": "edge", "capacity_kbps": 24000, "headroom_percent": 50},
+             \{"name": "idle", "capacity_kbps": 5000, "headroom_percent": 30}],
+   "groups": [\{"name": "town", "viewers": 5, "links": ["core", "edge"], "plan": "basic"}]}
+  """
+
+test "each link's admit figure includes its own headroom, or is 0 with no viewers" with scenarios {
+  stdout = `{"links":[`
+    + `{"name":"core","admit_kbps":5000,"needed_kbps":10000,"short_kbps":0,"set_by":"town"},`
+    + `{"name":"edge","admit_kbps":10000,"needed_kbps":20000,"short_kbps":0,"set_by":"town"},`
+    + `{"name":"idle","admit_kbps":0,"needed_kbps":0,"short_kbps":0,"set_by":null}],`
+    + `"plans":[{"name":"basic","viewers":5,"refused":0,"below_goal":0}]}`
+    + "\n"
+  with_tool(() => {
+    expect run_command("--needs --json", input: town_on_two_links) == CommandResult { stdout }
+  })
+}
+
+const largest_town = """
+  \{"qualities": [\{"name": "sd", "kbps": 1}], "plans": [\{"name": "basic", "weight": 1}],
+   "links": [\{"name": "core", "capacity_kbps": 0, "headroom_percent": 1}],
+   "groups": [\{"name": "town", "viewers": 9131138316486228048,
+               "links": ["core"], "plan": "basic"}]}
+  """
+
+test "an admit figure may be the largest number, and one more viewer is rejected" with scenarios {
+  stderr = "shares: link 'core': a figure would pass 9,223,372,036,854,775,807\n"
+  with_tool(() => {
+    expect run_command("--needs --json", input: largest_town).stdout
+      .contains(`"admit_kbps":9223372036854775807,`)
+    expect run_command("--needs", input: largest_town.replace("228048", "228049"))
+      == CommandResult { exit_code: 1, stderr }
+  })
+}
