@@ -571,6 +571,27 @@ fn refused_with(scenario: Scenario, capacities: [Kbps]) -> List<Viewers> {
   allocate(with_capacities(scenario, capacities)).groups.map(share => share.refused)
 }
 
+fn expect_exact_admit_figures(drawn: Scenario, edit rng: random.Rng) {
+  figures = needs_of(drawn).links.map(link => link.admit_kbps)
+  more = figures.map(kbps => Kbps(kbps + rng.below(1 << rng.below(60))))
+  expect refused_with(drawn, figures).sum() == 0
+  expect refused_with(drawn, more).sum() == 0
+  expect needs_of(with_capacities(drawn, more)).links.map(link => link.admit_kbps) == figures
+  for at, kbps in figures {
+    if kbps == 0 { continue }
+    var capacities = copy more
+    capacities[at] = kbps - 1
+    expect refused_with(drawn, capacities).sum() == 1
+  }
+}
+
+test "the admit figures refuse nobody, and a kilobit less refuses one viewer" (seed: u64) {
+  var rng = random.new(seed)
+  small = with_random_headroom(with_random_targets(random_scenario(seed), seed), seed)
+  expect_exact_admit_figures(small, edit rng)
+  expect_exact_admit_figures(with_huge_groups(small, edit rng, bits: 43), edit rng)
+}
+
 test "an admit figure is rounded up once for the link, and not for each group" {
   groups = List.filled_by(10, at => Group { ..town, name: "g{at}", viewers: 1, target: "sd" })
   drawn = with_headroom(event([], [("core", 11_112)], groups), [10])

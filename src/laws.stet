@@ -2,8 +2,8 @@
 import ../shares { Allocation, Ceiling, LinkNeed, allocate, needs_of }
 import ./ladder { Network, is_valid }
 import ./need_rules {
-  free_moves, goal_move, has_viewers_on, is_last, kbps_through, raised_through, sizes_link,
-  streamed_through,
+  free_moves, goal_move, has_viewers_on, is_last, kbps_at_minimum, kbps_through, raised_through,
+  sizes_link, streamed_through,
 }
 import ./rules { next_move, rises, step_kbps, viewers_from }
 import ./scenario {
@@ -13,7 +13,7 @@ import ./scenario {
 import ./sums { sum_grows }
 import ./turns { Move, is_due_before, is_real, made_after, made_through }
 
-part proofs/loads, proofs/goals, proofs/padding, proofs/same_network
+part proofs/loads, proofs/goals, proofs/padding, proofs/admission, proofs/same_network
 
 // If every link has at least its need, every viewer gets their goal or better.
 pub proof fn needs_are_enough(today: Scenario, ordered: Scenario) {
@@ -69,6 +69,47 @@ pub proof fn no_need_is_padded(today: Scenario, ordered: Scenario, short: Size) 
   }
 }
 
+// If every link has at least its `admit_kbps`, nobody is refused.
+pub proof fn admit_figures_are_enough(today: Scenario, ordered: Scenario) {
+  require differ_only_in_capacities(today, ordered)
+  claim if needs_of(today) returns needs {
+    if (every at, link in ordered.links { link.capacity_kbps >= needs.links[at].admit_kbps }) {
+      refuses_nobody(allocate(ordered))
+    }
+  }
+
+  if needs_of(today) returns needs {
+    if (every at, link in ordered.links { link.capacity_kbps >= needs.links[at].admit_kbps }) {
+      stays_well_formed(today, ordered)
+      event = Event { scenario: ordered, ladder: ordered.ladder(), allocation: allocate(ordered) }
+      prove every at, link in ordered.links { has_room_for_all(event, link) } by {
+        admit_carries_over(today, event, at, needs.links[at])
+      }
+
+      all_are_admitted(event)
+    }
+  }
+}
+
+// With less than its `admit_kbps` on a link, somebody is refused, whatever the others have.
+pub proof fn no_admit_figure_is_padded(today: Scenario, ordered: Scenario, short: Size) {
+  require differ_only_in_capacities(today, ordered), short < ordered.links.size
+  claim if needs_of(today) returns needs {
+    if ordered.links[short].capacity_kbps < needs.links[short].admit_kbps {
+      not refuses_nobody(allocate(ordered))
+    }
+  }
+
+  if needs_of(today) returns needs {
+    if ordered.links[short].capacity_kbps < needs.links[short].admit_kbps {
+      stays_well_formed(today, ordered)
+      event = Event { scenario: ordered, ladder: ordered.ladder(), allocation: allocate(ordered) }
+      admit_carries_over(today, event, short, needs.links[short])
+      if refuses_nobody(event.allocation) { admitting_all_takes_room(event, short) }
+    }
+  }
+}
+
 // Adding, changing or removing valid targets never changes an allocation.
 pub proof fn targets_change_nothing(a: Scenario, b: Scenario) {
   require differ_only_in_targets(a, b), is_well_formed(a), has_known_targets(b)
@@ -116,6 +157,10 @@ pub spec fn differ_only_in_capacities(a: Scenario, b: Scenario) -> Bool {
     and a.groups == b.groups
     and a.links.map(link => link.name) == b.links.map(link => link.name)
     and a.links.map(link => link.headroom_percent) == b.links.map(link => link.headroom_percent)
+}
+
+pub spec fn refuses_nobody(allocation: Allocation) -> Bool {
+  every share in allocation.groups { share.refused == 0 }
 }
 
 pub spec fn meets_every_goal(

@@ -15,7 +15,7 @@ pub spec fn sizes_every_link(scenario: Scenario, ladder: [Quality], needs: [Link
 pub spec fn sizes_link(scenario: Scenario, ladder: [Quality], link: Link, need: LinkNeed) -> Bool {
   ladder.size > 0
     and need.name == link.name
-    and need.admit_kbps == admit_kbps(scenario, ladder, link.name)
+    and need.admit_kbps == kbps_at_minimum(scenario, ladder, link.name)
     and need.short_kbps == max(need.needed_kbps - link.capacity_kbps, 0)
     and match need.set_by {
       some(name) => any at in 0..scenario.groups.size {
@@ -66,7 +66,7 @@ pub spec fn all_figures_fit(scenario: Scenario, ladder: [Quality]) -> Bool {
 
 pub spec fn link_fits(scenario: Scenario, ladder: [Quality], link: Link) -> Bool {
   ladder.size > 0
-    and admit_kbps(scenario, ladder, link.name) <= Int.max_value()
+    and kbps_at_minimum(scenario, ladder, link.name) <= Int.max_value()
     and every at in 0..scenario.groups.size {
       if is_last(scenario, ladder, link.name, at) {
         kbps_through(goal_move(scenario, ladder, at), link.name, scenario, ladder)
@@ -147,7 +147,8 @@ pub spec fn raised_through(
   made_through(move, free_moves(scenario, ladder, at, rank))
 }
 
-pub spec fn admit_kbps(scenario: Scenario, ladder: [Quality], link: Text) -> Int {
+// What a link carries with all its viewers at the minimum quality.
+pub spec fn kbps_at_minimum(scenario: Scenario, ladder: [Quality], link: Text) -> Int {
   require ladder.size > 0
 
   range_list(0, scenario.groups.size).sum(at => {

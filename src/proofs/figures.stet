@@ -115,7 +115,7 @@ proof fn admission_carries_over(
   }
 
   spec name = scenario.links[link].name
-  claim terms.sum() == need_rules.admit_kbps(scenario, ladder, name)
+  claim terms.sum() == need_rules.kbps_at_minimum(scenario, ladder, name)
 
   values = range_list(0, scenario.groups.size).map(at => {
     if scenario.groups[at].links.has(name) {
