@@ -1,13 +1,7 @@
 # Notes
 
 ## Open questions about the spec
-1. **Should a link's need include its headroom?** The ticket on headroom doesn't mention `--needs`.
-   For now it does, since otherwise a link that's ordered at its need would leave viewers below their
-   goal, against rule 9. So `needed_kbps` and `short_kbps` are real capacity, to order. A link that
-   has to carry 90,000,000 kbps with 10% headroom needs 100,000,000.
-2. **Should `admit_kbps` include it too?** For now it doesn't. It's defined as what the link would
-   carry, and no rule calls for a change. So a link with headroom needs more than its `admit_kbps`
-   to admit everyone.
+None.
 
 ## Rules that must always hold
 1. No link carries more than its capacity less its headroom, in whole kilobits per second.
@@ -31,6 +25,9 @@
 11. Adding or changing a valid target never changes an allocation.
 12. The allocation is just what taking each link's headroom off its capacity by hand would give.
 13. A scenario with no headroom gets exactly the answers that it got before links could have any.
+14. If every link has at least its `admit_kbps`, nobody is refused, however much more some links
+    have.
+15. No `admit_kbps` is padded: with one kilobit less on that link, somebody is refused.
 
 ## Other rules
 The owner has settled these. REVIEWS.md has worked examples of several.
@@ -57,7 +54,10 @@ On targets and needs:
 - An unknown target is a mistake, even on an unused plan, and whether or not needs are asked for.
 - A link has to carry what it would if no link were ever full, just after the last viewer who
   crosses it reaches their goal. That's exact to the viewer, and a group of no viewers sets none.
-  Its need is the least capacity that leaves that much after its headroom (open question 1).
+  Its need is the least capacity that leaves that much after its headroom.
+- A link's `admit_kbps` is the least capacity that leaves room, after its headroom, for all its
+  viewers at the minimum quality. It's exact at every size, doesn't depend on today's capacity, and
+  is 0 for a link with no viewers.
 - A plan's refused and below-goal viewers are those of the allocation under today's capacities.
 - A figure of the needs that would pass 9,223,372,036,854,775,807 is a mistake, which names the
   first such link, or else the first such plan. The scenario can still be allocated.

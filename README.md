@@ -70,13 +70,15 @@ target:
 
 | Figure | What it is |
 |-|-|
-| `admit_kbps` | What the link would carry with all its viewers at the minimum. Headroom isn't added to it |
+| `admit_kbps` | The least capacity that leaves room, after the link's headroom, for all its viewers at the minimum quality. With no viewers it's 0 |
 | `needed_kbps` | What it would carry if no link were ever full, just after the last viewer who crosses it reaches their goal. With headroom, it's the least capacity that leaves that much to share |
 | `short_kbps` | The need less the link's capacity, or 0 if the capacity covers it |
 | `set_by` | That last viewer's group. With no viewers it's "-", or null in JSON |
 | `viewers` | The total of the plan's groups |
 | `refused` | How many of them are refused under today's capacities |
 | `below_goal` | How many are admitted today with a ceiling below their own group's goal |
+
+Give every link at least its `admit_kbps`, and nobody is refused.
 
 Give every link at least its need, and every viewer gets their goal or better. A need is often more
 than viewers times rate, because it includes every upgrade that's due earlier, even past someone's
@@ -86,8 +88,9 @@ viewers go up to 1080p before any basic viewer gets 720p.
 `set_by` names only one group, and others may be just behind it. Lowering city-web's target to 360p
 saves only 5,100 kbps on core, because island's viewers there still need 720p.
 
-A need is real capacity, to order, so it includes the link's headroom. With 10% headroom, core would
-need 100,000,000 kbps in order to carry those 90,000,000.
+A link's three figures are real capacity, to order, so they include its headroom. With 10% headroom,
+core would need 100,000,000 kbps in order to carry those 90,000,000, and 24,888,889 to admit
+everyone.
 
 **A link can be short though nobody misses a goal today.** The need relies on neither of these:
 
@@ -170,13 +173,17 @@ as room on a link.
   always finishes, and can't panic, unless it runs out of memory or stack.
 
 These are proved of targets and `needs_of`, for every scenario. [src/laws.stet](src/laws.stet)
-states the first three, and [src/need_rules.stet](src/need_rules.stet) the others.
+states the first five, and [src/need_rules.stet](src/need_rules.stet) the others.
 
 - If every link has at least its need, the allocation gives every viewer their goal or better,
   however much more some links have. That's so as long as only the capacities change, and not a
   `headroom_percent` or anything else.
 - No need is padded. Give one link a kilobit less than its need, and every other link room for all
   its viewers at the best quality, and somebody misses their goal.
+- If every link has at least its `admit_kbps`, nobody is refused, however much more some links have.
+  That too is so as long as only the capacities change.
+- No `admit_kbps` is padded. Give one link any less, and somebody is refused, whatever the other
+  links have.
 - Adding, changing or removing a valid target never changes an allocation.
 - Every figure, and `set_by`, is exactly what the table under "What each link needs" says.
 - `needs_of` rejects just the scenarios that `allocate` does, and those with a figure that's too

@@ -128,10 +128,11 @@ fn load_of(link: Link, spare_kbps: Kbps) -> LinkLoad {
   LinkLoad { name: link.name, used_kbps: usable_kbps(link) - spare_kbps, spare_kbps }
 }
 
+// Each figure is real capacity, to order, so it includes the link's headroom.
 pub data LinkNeed {
   name: Text,
-  admit_kbps: Kbps,   // What it would carry with all its viewers at the minimum quality.
-  needed_kbps: Kbps,  // What it would carry as the last of them reached their goal, plus headroom.
+  admit_kbps: Kbps,   // The least that has room for all its viewers at the minimum quality.
+  needed_kbps: Kbps,  // The least that has room for its load as the last one reaches their goal.
   short_kbps: Kbps,   // How much of that is beyond its capacity.
   set_by: Text?,      // That last viewer's group, if the link has any viewers.
 }
@@ -212,9 +213,8 @@ fn need_of(
   at_minimum = groups.map(at => i128(network.groups[at].viewers) * network.rates[1])
   proof users_carry_over(scenario, ladder, network, link)
   proof admission_carries_over(scenario, ladder, network, link, groups, at_minimum)
-  admit_kbps = total(:link, name, at_minimum)
   last = last_goal(network, goals, groups)
-    else return LinkNeed { name, admit_kbps, needed_kbps: 0, short_kbps: 0, set_by: none }
+    else return LinkNeed { name, admit_kbps: 0, needed_kbps: 0, short_kbps: 0, set_by: none }
 
   traffic = groups.map(at => traffic_through(network, at, last))
   proof last_carries_over(scenario, ladder, network, goals, link, groups, last)
@@ -227,16 +227,23 @@ fn need_of(
     last_move(network, last),
     traffic,
   )
-  needed_kbps = capacity_to_carry(scenario.links[link], total(:link, name, traffic))
-    else fail Mistake.too_large(:link, name)
-
+  proof needs.admission_comes_first(network, goals, groups, last, at_minimum, traffic)
+  needed_kbps = capacity_for(scenario.links[link], traffic)
   LinkNeed {
     name,
-    admit_kbps,
+    admit_kbps: capacity_for(scenario.links[link], at_minimum),
     needed_kbps,
     short_kbps: max(needed_kbps - scenario.links[link].capacity_kbps, 0),
     set_by: scenario.groups[last.group].name,
   }
+}
+
+// The capacity to order, for a link to carry what each of its groups streams.
+fn capacity_for(link: Link, streams: [i128]) -> Kbps {
+  proved require every kbps in streams { kbps >= 0 }
+
+  capacity_to_carry(link, total(:link, link.name, streams))
+    else fail Mistake.too_large(:link, link.name)
 }
 
 fn shortfall_of(

@@ -366,7 +366,7 @@ fn link_needs_slowly(scenario: Scenario) -> List<LinkNeed> {
     for move in moves.filter(move => scenario.groups[move.group].links.has(link.name)) {
       kbps = qualities[move.quality].kbps
       carried += kbps - if move.quality == 0 { 0 } else { qualities[move.quality - 1].kbps }
-      if move.quality == 0 { answer.admit_kbps += kbps }
+      if move.quality == 0 { answer.admit_kbps = capacity_slowly(link, carried) }
       if kbps == goals[move.group] {
         answer.needed_kbps = capacity_slowly(link, carried)
         answer.short_kbps = max(answer.needed_kbps - link.capacity_kbps, 0)
@@ -521,7 +521,7 @@ test "headroom gives the same allocation as a lower capacity does" (seed: u64) {
   expect allocate(drawn) == allocate(Scenario { ..drawn, links })
 }
 
-test "a need includes the link's headroom, and what it takes to admit everyone doesn't" {
+test "a need includes the link's headroom, and so does what it takes to admit everyone" {
   // Town has to have 20,000 kbps. 10% of 22,223 rounds up to 2,223, and so does 10% of 22,222.
   for (capacity_kbps, short_kbps, below_goal) in [
     (20_000, 2223, 2),
@@ -529,7 +529,7 @@ test "a need includes the link's headroom, and what it takes to admit everyone d
     (22_223, 0, 0),
   ] {
     needs = needs_of(with_headroom(event([], [("core", capacity_kbps)], [town]), [10]))
-    expect needs.links == [need("core", 10_000, 22_223, short_kbps, "town")]
+    expect needs.links == [need("core", 11_112, 22_223, short_kbps, "town")]
     expect needs.plans == [shortfall("basic", 10, 0, below_goal)]
   }
 }
@@ -544,7 +544,7 @@ test "its headroom can make a link's need the largest number, or too large" {
   crowd = Group { ..town, viewers: 9_131_138_316_486_228_048, links: ["a", "b"] }
   var drawn = with_headroom(event([], [("a", 0), ("b", 0)], [crowd]), [0, 1])
   drawn.qualities = [Quality { name: "hd", kbps: 1 }]
-  expect needs_of(drawn).links[1] == need("b", crowd.viewers, most, most, "town")
+  expect needs_of(drawn).links[1] == need("b", most, most, most, "town")
   drawn.groups[0].viewers += 1
   expect needs_of(drawn) fails :too_large(:link, "b")
   expect allocate(drawn).groups[0].refused == crowd.viewers + 1

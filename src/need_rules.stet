@@ -15,7 +15,7 @@ pub spec fn sizes_every_link(scenario: Scenario, ladder: [Quality], needs: [Link
 pub spec fn sizes_link(scenario: Scenario, ladder: [Quality], link: Link, need: LinkNeed) -> Bool {
   ladder.size > 0
     and need.name == link.name
-    and need.admit_kbps == kbps_at_minimum(scenario, ladder, link.name)
+    and is_least_for(need.admit_kbps, link, kbps_at_minimum(scenario, ladder, link.name))
     and need.short_kbps == max(need.needed_kbps - link.capacity_kbps, 0)
     and match need.set_by {
       some(name) => any at in 0..scenario.groups.size {

@@ -79,6 +79,42 @@ pub spec fn is_last_of(last: Step?, network: Network, goals: [Size], groups: [Si
     }
 }
 
+// A link's viewers are all admitted by the time that the last one reaches their goal. So its admit
+// figure is no more than its need, and can't be too large unless that is.
+pub proof fn admission_comes_first(
+  network: Network,
+  goals: [Size],
+  groups: [Size],
+  last: Step,
+  at_minimum: [i128],
+  traffic: [i128],
+) {
+  require is_valid(network), is_last_of(last, network, goals, groups)
+  require at_minimum.size == traffic.size == groups.size
+  require every i, at in groups {
+    at_minimum[i] == network.groups[at].viewers * network.rates[1]
+      and traffic[i]
+        == traffic_below(network, at, last_move(network, last), network.groups[at].top + 1)
+  }
+
+  claim at_minimum.sum() <= traffic.sum()
+
+  prove every i, at in groups { at_minimum[i] <= traffic[i] } by {
+    last_is_counted(last_move(network, last), all_moves(network, at, 1))
+    prove made_after(last_move(network, last), all_moves(network, at, 1)) == 0
+    traffic_includes_admission(network, at, last_move(network, last), network.groups[at].top + 1)
+  }
+}
+
+proof fn traffic_includes_admission(network: Network, at: Int, move: Move, end: Int) {
+  require is_valid(network), 0 <= at < network.groups.size, 2 <= end <= network.rates.size
+  require made_after(move, all_moves(network, at, 1)) == 0
+  decreases end
+  claim traffic_below(network, at, move, end) >= network.groups[at].viewers * network.rates[1]
+
+  if end > 2 { traffic_includes_admission(network, at, move, end - 1) }
+}
+
 // How many of a step's moves are due after a group's last viewer.
 proof fn last_is_counted(last: Move, all: Move) {
   require last.waiting >= 1, last.served == last.waiting - 1, all.served == all.waiting >= 1

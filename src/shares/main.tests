@@ -282,12 +282,12 @@ test "--needs includes a link's headroom, and none of that is padding" with scen
   input = with_headroom_on_core(with_targets)
   ordered = input.replace(" 2000000}", " 7500000}")
   with_tool(() => {
-    expect run_command("--needs", input: input)
-      == CommandResult { stdout: example_needs.replace(" 90,000,000", "100,000,000") }
+    stdout = example_needs.replace("22,400,000   90,000,000", "24,888,889  100,000,000")
+    expect run_command("--needs", input: input) == CommandResult { stdout }
     expect run_command("--needs", input: ordered).stdout
       .contains("basic     15,000        0           0\n")
     short = run_command("--needs", input: ordered.replace("100000000}", "99999999}")).stdout
-    expect short.contains("core    22,400,000  100,000,000           1  city-web\n")
+    expect short.contains("core    24,888,889  100,000,000           1  city-web\n")
     expect short.contains("basic     15,000        0           1\n")
   })
 }
