@@ -13,14 +13,31 @@ expect_output() {
   [ "$printed" = "$1" ] || { echo "expected '$1', but got '$printed'"; exit 1; }
 }
 
+# Prints README.md's Stet example of that number, counting from 1.
+readme_example() {
+  awk -v wanted="$1" '
+    /^```/ { shown = $0 == "```stet" && ++count == wanted; next }
+    shown
+  ' "$library/README.md"
+}
+
 mkdir src
 head -n 1 "$library/package.stet" > package.stet
 stet add "$library" streaming/shares
 
-# README.md's example works as it's written.
-sed -n '/^```stet$/,/^```$/p' "$library/README.md" | grep -v '^```' > src/main.stet
+# README.md's examples work as they're written.
+readme_example 1 > src/main.stet
 expect_output '7 at sd
 3 at hd'
+
+readme_example 2 > src/main.stet
+[ -s src/main.stet ] || { echo "README.md doesn't show how to read a scenario"; exit 1; }
+expect_output '180 kbps used'
+
+# Read that way, a misspelled limit is an error that the caller catches, and there's no allocation.
+readme_example 2 | sed 's/"headroom_percent"/"headroom"/' > src/main.stet
+error="line 3: the name at column 51 isn't allowed here. Did you mean headroom_percent?"
+expect_output "can't read the scenario: \"links[0]\": $error"
 
 # A caller can name each type that goes in or comes out, tell the mistakes apart, and rest a claim
 # of their own on the library's.
