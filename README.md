@@ -131,6 +131,39 @@ that no group has.
 also if a figure would pass 9,223,372,036,854,775,807. That `Mistake` names the first such link, or
 else the first such plan, and the scenario can still be allocated.
 
+### Reading a scenario from JSON
+
+Use `json.decode_strict`, as the command does. **Plain `json.decode` skips a field that it doesn't
+know, without a word,** so a misspelled `headroom_percent`, `device_limit` or `target` is lost, and
+the library can't tell. A link may then run full, viewers may get a quality that they can't play, or
+a need may be too small.
+
+```stet
+import json
+import streaming/shares { Scenario, allocate }
+
+const event = `
+  {"qualities": [{"name": "sd", "kbps": 1}],
+   "plans": [{"name": "basic", "weight": 1}],
+   "links": [{"name": "core", "capacity_kbps": 200, "headroom_percent": 10}],
+   "groups": [{"name": "town", "viewers": 500, "links": ["core"], "plan": "basic"}]}
+  `
+
+fn main() -> u8 {
+  scenario = json.decode_strict<Scenario>(event) catch error {
+    Console.print("can't read the scenario: {error}")
+    return 1
+  }
+
+  // Prints "180 kbps used".
+  Console.print("{allocate(scenario).links[0].used_kbps} kbps used")
+  0
+}
+```
+
+With `"headroom": 10` in that text, this catches an error that suggests `headroom_percent`. With
+`json.decode`, it would go on and use all 200 kbps.
+
 ## The policy
 
 1. **Admission.** All groups get the minimum quality in one turn, whatever their plans.
@@ -200,7 +233,7 @@ These are only tested:
 - That the first link on the route is named, if several have no room for the same viewer.
 - Which `Mistake` is reported, and the names in it, such as the first link that's too large.
 - That a scenario with no headroom gets the answers that it did before links could have any.
-- That another project can add the library and use it.
+- That another project can add the library and use it, and that the two Stet examples above run.
 - The command: reading JSON, printing the answer, and its exit codes.
 - Speed. A hundred million viewers, in 100,000 groups on 10,000 links, were measured at under a
   second, for the allocation and for the needs. The test prints the time, and only fails if an event

@@ -7,9 +7,11 @@ caller=$(mktemp -d)
 trap 'rm -rf "$caller"' EXIT
 cd "$caller"
 
-# Runs src/main.stet, and compares all that it prints.
+# Runs src/main.stet, and compares all that it prints. Its exit code has to be $2, or else 0.
 expect_output() {
-  printed=$(stet run src/main.stet)
+  code=0
+  printed=$(stet run src/main.stet) || code=$?
+  [ "$code" = "${2:-0}" ] || { echo "expected exit code ${2:-0}, but got $code"; exit 1; }
   [ "$printed" = "$1" ] || { echo "expected '$1', but got '$printed'"; exit 1; }
 }
 
@@ -31,13 +33,12 @@ expect_output '7 at sd
 3 at hd'
 
 readme_example 2 > src/main.stet
-[ -s src/main.stet ] || { echo "README.md doesn't show how to read a scenario"; exit 1; }
 expect_output '180 kbps used'
 
 # Read that way, a misspelled limit is an error that the caller catches, and there's no allocation.
 readme_example 2 | sed 's/"headroom_percent"/"headroom"/' > src/main.stet
 error="line 3: the name at column 51 isn't allowed here. Did you mean headroom_percent?"
-expect_output "can't read the scenario: \"links[0]\": $error"
+expect_output "can't read the scenario: \"links[0]\": $error" 1
 
 # A caller can name each type that goes in or comes out, tell the mistakes apart, and rest a claim
 # of their own on the library's.
