@@ -58,6 +58,10 @@ On targets and needs:
 - A link's `admit_kbps` is the least capacity that leaves room, after its headroom, for all its
   viewers at the minimum quality. It's exact at every size, doesn't depend on today's capacity, and
   is 0 for a link with no viewers.
+- `set_by` names one group, even if others are just behind it. One viewer's target can raise a need
+  a lot, and ordering only part of what's short can put viewers below their goal.
+- An estimated rate, another quality or one larger link can spoil an order. The answers follow the
+  policy, and README.md has to warn of all three in one place.
 - A plan's refused and below-goal viewers are those of the allocation under today's capacities.
 - A figure of the needs that would pass 9,223,372,036,854,775,807 is a mistake, which names the
   first such link, or else the first such plan. The scenario can still be allocated.
@@ -75,4 +79,5 @@ And also:
   named. A link that only fills up afterward isn't.
 - A link of capacity 0 admits nobody.
 - Names are compared exactly, so "Edge" and "edge" differ. Things of different kinds may share one.
+- A number that's out of its range stops a Stet caller's program, and isn't a `Mistake`.
 - The command rejects a field that it doesn't know, so that a misspelled limit isn't ignored.

@@ -100,6 +100,23 @@ everyone.
 - Another link holds a heavier plan back. Once that link is enlarged, those viewers take their
   upgrades first on this one too.
 
+### Before you order
+
+These all follow from [the policy](#the-policy), but each can spoil an order.
+
+- **An estimated rate can make an order far too small.** With basic's target at 1080p, the example's
+  core needs 127,500,000 kbps if 4k is 15,001 kbps, but 207,500,000 if it's 15,000, because two
+  turns then tie. Use the real rates if you can. Otherwise run `--needs` across each estimate's
+  range, including at and beside any rate where turns tie, and order each link's largest need.
+- **Offering another quality can raise a need,** though it's nobody's target. Adding 1440p at 7,000
+  kbps takes core's need from 90,000,000 to 106,000,000, and drops 295 of city-web's viewers to
+  360p. List every quality that you'll offer, and run `--needs` again whenever that list changes.
+- **Enlarging a limiting link can refuse more viewers in all.** At 800 kbps a viewer, say that three
+  links of 800,000 kbps each have a group of 1,000 of their own. A group of 10,000 crosses all
+  three, and a fourth link. Enlarging that from 80,000 to 800,000 takes the refusals from 10,200 to
+  11,818, since each viewer that it lets in takes a place on all three. Give every link at least its
+  `admit_kbps`. If you can't, allocate with the capacities that you plan, and compare the refusals.
+
 ## The library
 
 Add it to your own Stet project with `stet add DIR streaming/shares`, where DIR is this folder and
@@ -234,6 +251,7 @@ These are only tested:
 - Which `Mistake` is reported, and the names in it, such as the first link that's too large.
 - That a scenario with no headroom gets the answers that it did before links could have any.
 - That another project can add the library and use it, and that the two Stet examples above run.
+- The figures under "Before you order".
 - The command: reading JSON, printing the answer, and its exit codes.
 - Speed. A hundred million viewers, in 100,000 groups on 10,000 links, were measured at under a
   second, for the allocation and for the needs. The test prints the time, and only fails if an event

@@ -66,12 +66,13 @@ kbps in each.
 - Each sentence that README.md calls proved, against its claims. Only the words on `set_by` said
   more than they do (see 2).
 
-### For the owner to decide
-The program does what the tickets and NOTES.md say in each of these, but a user could be hurt.
+### Put to the owner, and since settled
+The program did what the tickets and NOTES.md said in each of these, but a user could be hurt.
+`admit_kbps` now includes headroom, and the owner kept the other four as they are.
 1. **A link that's ordered at its `admit_kbps` still refuses viewers, if it has headroom.** In
    examples/targets.json, give island 10% headroom and its `admit_kbps` of 2,400,000. It refuses 300
    of 3,000 viewers. No figure gives the 2,666,667 that would admit them, though the next column,
-   `needed_kbps`, does include headroom. This is NOTES.md's open question 2.
+   `needed_kbps`, does include headroom. This was an open question in NOTES.md.
 2. **Lowering the target of the `set_by` group may save almost nothing.** In examples/targets.json,
    core's need of 90,000,000 is set by city-web. With city-web's target at 360p it's 89,994,900,
    because island is just behind. With island's lowered too, it's 44,500,000. The alternative is to
@@ -116,8 +117,9 @@ The program does what the tickets and NOTES.md say in each of these, but a user 
   Python package built on the library and called from eight threads. Its 2,000 answers matched the
   command's.
 
-### For the owner to decide
-The program follows its policy in each of these, but a user could be hurt.
+### Put to the owner, and since settled
+The program follows its policy in each of these, but a user could be hurt. The answers stay, and
+README.md now warns of all four.
 1. **One kilobit in a quality's rate can swing the answer.** Round rates and weights often tie, and
    the least change decides who takes the whole turn. In examples/targets.json, make 4k 15,001 kbps
    in place of 15,000. City-tv goes from 1,127 viewers at 4k to none, and city-web from 1,692 at

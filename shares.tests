@@ -605,3 +605,16 @@ test "an admit figure includes headroom on a link that has no capacity today" {
   expect needs_of(with_headroom(event([], [("core", 0)], [pair]), [99])).links
     == [need("core", 200_000, 200_000, 200_000, "town")]
 }
+
+test "enlarging one link can refuse more viewers, but the admit figures refuse none" {
+  names: List<Text> = ["a", "b", "c"]
+  locals = names.map(name => Group { ..town, name, viewers: 1000, links: [name] })
+  far = Group { ..town, name: "far", viewers: 10_000, links: ["a", "b", "c", "d"] }
+  var drawn = event([], far.links.map(name => (name, Kbps(0))), locals + [far])
+  drawn.qualities = [Quality { name: "hd", kbps: 800 }]
+  expect refused_with(drawn, [800_000, 800_000, 800_000, 80_000]).sum() == 10_200
+  expect refused_with(drawn, [800_000, 800_000, 800_000, 800_000]).sum() == 11_818
+  figures = needs_of(drawn).links.map(link => link.admit_kbps)
+  expect figures == [8_800_000, 8_800_000, 8_800_000, 8_000_000]
+  expect refused_with(drawn, figures).sum() == 0
+}

@@ -357,3 +357,21 @@ test "an admit figure may be the largest number, and one more viewer is rejected
       == CommandResult { exit_code: 1, stderr }
   })
 }
+
+test "one kilobit in a rate can make turns tie, and swing a need" with scenarios {
+  tied = with_targets.replace(`1, "target": "720p"`, `1, "target": "1080p"`)
+  with_tool(() => {
+    expect run_command("--needs", input: tied).stdout.contains("core    22,400,000  207,500,000 ")
+    expect run_command("--needs", input: tied.replace("15000}", "15001}")).stdout
+      .contains("core    22,400,000  127,500,000 ")
+  })
+}
+
+test "a quality that's nobody's target can raise a need, and cost a goal" with scenarios {
+  input = with_targets.replace("15000}", `15000}, {"name": "1440p", "kbps": 7000}`)
+  with_tool(() => {
+    expect run_command("--needs", input: input).stdout.contains("core    22,400,000  106,000,000 ")
+    expect run_command("", input: input).stdout
+      .contains("city-web           0  core        295 at 360p, 11,705 at 720p\n")
+  })
+}
