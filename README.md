@@ -262,6 +262,6 @@ The tests also check who goes first without using the claims. They compare whole
 model that follows each viewer, and one turn's sharing with exact models, for groups of up to about
 10^18 viewers. [test/large.py](test/large.py) checks every group that's held back in five events of
 100,000 groups, through the built command. The needs are compared with a model that follows each
-viewer too. They're also tried by allocating with just what's needed, and with a kilobit less, on
-huge groups and on those five events. One of the events has headroom, and the allocations and the
-needs are compared with their models both with it and without.
+viewer too. They and the admit figures are also tried by allocating with just that much, and with a
+kilobit less, on huge groups and on those five events. One of the events has headroom, and the
+allocations and the needs are compared with their models both with it and without.

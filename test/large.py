@@ -164,6 +164,21 @@ def check_needs(scenario):
         link["capacity_kbps"] = need["needed_kbps"] - 1 if link["name"] == "core" else 2**63 - 1
     assert needs[0]["name"] == "core"
     assert missed_goals(scenario, ask("  a kilobit short", scenario)) == [(needs[0]["set_by"], 1)]
+    check_admit_figures(scenario, needs)
+
+
+def check_admit_figures(scenario, needs):
+    """Orders just enough to admit everyone, and then a kilobit less of the core."""
+    for link, need in zip(scenario["links"], needs, strict=True):
+        link["capacity_kbps"] = need["admit_kbps"]
+    assert refused(ask("  with the admit figures", scenario)) == 0
+
+    scenario["links"][0]["capacity_kbps"] -= 1
+    assert refused(ask("  a kilobit short", scenario)) == 1
+
+
+def refused(allocation):
+    return sum(share["refused"] for share in allocation["groups"])
 
 
 def missed_goals(scenario, allocation):
