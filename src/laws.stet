@@ -80,7 +80,6 @@ pub proof fn admit_figures_are_enough(today: Scenario, ordered: Scenario) {
 
   if needs_of(today) returns needs {
     if (every at, link in ordered.links { link.capacity_kbps >= needs.links[at].admit_kbps }) {
-      stays_well_formed(today, ordered)
       event = Event { scenario: ordered, ladder: ordered.ladder(), allocation: allocate(ordered) }
       prove every at, link in ordered.links { has_room_for_all(event, link) } by {
         admit_carries_over(today, event, at, needs.links[at])

@@ -74,8 +74,6 @@ proof fn each_streams_the_minimum(event: Event, at: Int) {
   spec share = event.allocation.groups[at]
   claim rules.admitted(share) * event.ladder[0].kbps <= rules.streamed(share)
 
-  prove rules.places_group(event.scenario, event.scenario.groups[at], share)
-  prove every ceiling in share.ceilings { ceiling.kbps >= event.ladder[0].kbps }
   sum_le(
     share.ceilings,
     ceiling => ceiling.viewers * event.ladder[0].kbps,

@@ -101,7 +101,6 @@ pub proof fn admission_comes_first(
 
   prove every i, at in groups { at_minimum[i] <= traffic[i] } by {
     last_is_counted(last_move(network, last), all_moves(network, at, 1))
-    prove made_after(last_move(network, last), all_moves(network, at, 1)) == 0
     traffic_includes_admission(network, at, last_move(network, last), network.groups[at].top + 1)
   }
 }
