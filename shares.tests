@@ -1,4 +1,5 @@
 import random
+import ./test/models { allocate_slowly, goal_slowly, headroom_slowly, needs_slowly }
 
 const low = Quality { name: "low", kbps: 400 }
 const high = Quality { name: "high", kbps: 1000 }
@@ -63,85 +64,6 @@ test "two like groups of a million are refused alike, and upgraded alike" {
       [at_quality(low, 382_716), at_quality(high, 617_284)],
       [at_quality(low, 382_717), at_quality(high, 617_283)],
     ]
-}
-
-// The model follows each viewer, and shares no code with the library. It lists every move that a
-// viewer might make, puts them in order, and makes each one that fits.
-data Move { turn: F64, share: F64, group: Int, viewer: Int, quality: Int }
-
-fn moves_in_order(scenario: Scenario, qualities: [Quality]) -> List<Move> {
-  var moves = List<Move>()
-  for at, group in scenario.groups {
-    plan = scenario.plans.first_where(plan => plan.name == group.plan) else panic("no such plan")
-    for rank, quality in qualities {
-      turn = if rank == 0 { 0.0 } else { F64(quality.kbps) / F64(plan.weight) }
-      for viewer in 0..group.viewers {
-        moves.push(Move { turn, share: 0.0, group: at, viewer, quality: rank })
-      }
-
-      if group.device_limit == quality.name { break }
-    }
-  }
-
-  moves.sorted_by(move => move.turn)
-}
-
-fn headroom_slowly(link: Link) -> Int {
-  hundredths = i128(link.capacity_kbps) * link.headroom_percent
-  Int(hundredths / 100) + if hundredths % 100 == 0 { 0 } else { 1 }
-}
-
-fn allocate_slowly(scenario: Scenario) -> Allocation {
-  qualities = scenario.qualities.sorted_by(quality => quality.kbps)
-  var playing = scenario.groups.map(group => List<Int>.filled(group.viewers, -1))
-  var limits = List<Text?>.filled(scenario.groups.size, none)
-  var spare =
-    Map.of(scenario.links, link => (link.name, link.capacity_kbps - headroom_slowly(link)))
-  for turn in moves_in_order(scenario, qualities).chunks_by(move => move.turn) {
-    // Only viewers who made the move below can make this one. Each group's go at an even pace.
-    ready = turn.filter(move => playing[move.group][move.viewer] == move.quality - 1)
-    paced = ready.map(move => {
-      peers = ready.filter(other => other.group == move.group)
-      Move {
-        ..move,
-        share: F64(peers.count(other => other.viewer < move.viewer)) / F64(peers.size),
-      }
-    })
-
-    for move in paced.sorted_by(move => (move.share, move.group)) {
-      route = scenario.groups[move.group].links
-      rate_now = if move.quality == 0 { 0 } else { qualities[move.quality - 1].kbps }
-      extra = qualities[move.quality].kbps - rate_now
-      if route.first_where(link => spare[link] < extra) is some(full) {
-        if limits[move.group] is none { limits[move.group] = full }
-      } else {
-        playing[move.group][move.viewer] = move.quality
-        for link in route { spare[link] -= extra }
-      }
-    }
-  }
-
-  var groups = List<Share>()
-  for at, group in scenario.groups {
-    ceilings = List.filled_by(qualities.size, rank => {
-      at_quality(qualities[rank], playing[at].count(each => each == rank))
-    })
-
-    groups.push(Share {
-      name: group.name,
-      refused: playing[at].count(each => each == -1),
-      ceilings: ceilings.filter(ceiling => ceiling.viewers > 0),
-      limited_by: limits[at],
-    })
-  }
-
-  links = scenario.links.map(link => LinkLoad {
-    name: link.name,
-    used_kbps: link.capacity_kbps - headroom_slowly(link) - spare[link.name],
-    spare_kbps: spare[link.name],
-  })
-
-  Allocation { groups, links }
 }
 
 // A small scenario in which turns often tie, steps are uneven, and most links are congested.
@@ -333,70 +255,9 @@ test "a plan with too many viewers is named only if no link is, and the first su
   expect needs_of(event(plans, [("core", 0)], groups)) fails :too_large(:link, "core")
 }
 
-// The model of the needs also follows each viewer, and shares no code with the library.
-fn goal_slowly(scenario: Scenario, group: Group) -> Int {
-  rates = Map.of(scenario.qualities, quality => (quality.name, Int(quality.kbps)))
-  plan = scenario.plans.first_where(plan => plan.name == group.plan) else panic("no such plan")
-  var kbps = rates.values().min() else panic("no qualities")
-  if plan.target is some(name) { kbps = rates[name] }
-  if group.target is some(name) { kbps = rates[name] }
-  if group.device_limit is some(name) { kbps = min(kbps, rates[name]) }
-  kbps
-}
-
-// Adds whatever is missing, until there's room for this much beside the headroom.
-fn capacity_slowly(link: Link, carried: Int) -> Int {
-  var tried = Link { ..link, capacity_kbps: carried }
-  while tried.capacity_kbps - headroom_slowly(tried) < carried {
-    tried.capacity_kbps = carried + headroom_slowly(tried)
-  }
-
-  tried.capacity_kbps
-}
-
-fn link_needs_slowly(scenario: Scenario) -> List<LinkNeed> {
-  qualities = scenario.qualities.sorted_by(quality => quality.kbps)
-  goals = scenario.groups.map(group => goal_slowly(scenario, group))
-  moves = moves_in_order(scenario, qualities).sorted_by(move => {
-    (move.turn, F64(move.viewer) / F64(scenario.groups[move.group].viewers), move.group)
-  })
-
-  scenario.links.map(link => {
-    var carried = 0, answer = need(link.name, 0, 0, 0, none)
-    for move in moves.filter(move => scenario.groups[move.group].links.has(link.name)) {
-      kbps = qualities[move.quality].kbps
-      carried += kbps - if move.quality == 0 { 0 } else { qualities[move.quality - 1].kbps }
-      if move.quality == 0 { answer.admit_kbps = capacity_slowly(link, carried) }
-      if kbps == goals[move.group] {
-        answer.needed_kbps = capacity_slowly(link, carried)
-        answer.short_kbps = max(answer.needed_kbps - link.capacity_kbps, 0)
-        answer.set_by = scenario.groups[move.group].name
-      }
-    }
-
-    answer
-  })
-}
-
-fn shortfalls_slowly(scenario: Scenario) -> List<PlanShortfall> {
-  var by_name = Map.of(scenario.plans, plan => (plan.name, shortfall(plan.name, 0, 0, 0)))
-  for at, share in allocate_slowly(scenario).groups {
-    group = scenario.groups[at]
-    edit plan = by_name[group.plan]
-    plan.viewers += group.viewers
-    plan.refused += share.refused
-    for ceiling in share.ceilings {
-      if ceiling.kbps < goal_slowly(scenario, group) { plan.below_goal += ceiling.viewers }
-    }
-  }
-
-  by_name.values()
-}
-
 test "the needs are the same as from following each viewer" (seed: u64) {
   drawn = with_random_targets(random_scenario(seed), seed)
-  expect needs_of(drawn)
-    == Needs { links: link_needs_slowly(drawn), plans: shortfalls_slowly(drawn) }
+  expect needs_of(drawn) == needs_slowly(drawn)
 }
 
 fn with_capacities(take scenario: Scenario, capacities: [Kbps]) -> Scenario {
@@ -552,8 +413,7 @@ test "its headroom can make a link's need the largest number, or too large" {
 
 test "with headroom, the needs are the same as from following each viewer" (seed: u64) {
   drawn = with_random_headroom(with_random_targets(random_scenario(seed), seed), seed)
-  expect needs_of(drawn)
-    == Needs { links: link_needs_slowly(drawn), plans: shortfalls_slowly(drawn) }
+  expect needs_of(drawn) == needs_slowly(drawn)
 }
 
 test "with headroom, each need is still enough, and a kilobit less isn't" (seed: u64) {
