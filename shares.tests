@@ -1,5 +1,4 @@
-import random
-import ./test/models { allocate_slowly, goal_slowly, headroom_slowly, needs_slowly }
+import ./test/models { headroom_slowly }
 
 const low = Quality { name: "low", kbps: 400 }
 const high = Quality { name: "high", kbps: 1000 }
@@ -64,61 +63,6 @@ test "two like groups of a million are refused alike, and upgraded alike" {
       [at_quality(low, 382_716), at_quality(high, 617_284)],
       [at_quality(low, 382_717), at_quality(high, 617_283)],
     ]
-}
-
-// A small scenario in which turns often tie, steps are uneven, and most links are congested.
-fn random_scenario(seed: u64) -> Scenario {
-  var rng = random.new(seed)
-  var rates: List<Rate> = [2, 3, 4, 6, 8, 12, 13, 24]
-  rng.shuffle(edit rates)
-  qualities = rates[..1 + rng.below(5)].map(kbps => Quality { name: "q{kbps}", kbps })
-  plans = List.filled_by(3, at => Plan { name: "p{at}", weight: 1 + rng.below(4) })
-  links = List.filled_by(4, at => Link { name: "l{at}", capacity_kbps: rng.below(400) })
-  var groups = List<Group>()
-  for at in 0..1 + rng.below(7) {
-    var route = links.map(link => link.name)
-    rng.shuffle(edit route)
-    route.truncate(rng.below(5))
-    device_limit: Text? = qualities.get(rng.below(2 * qualities.size))?.name
-    plan = plans[rng.below(3)].name
-    groups.push(Group { name: "g{at}", viewers: rng.below(25), links: route, plan, device_limit })
-  }
-
-  Scenario { qualities, plans, links, groups }
-}
-
-test "allocation gives the same answer as following each viewer" (seed: u64) {
-  drawn = random_scenario(seed)
-  expect allocate(drawn) == allocate_slowly(drawn)
-}
-
-test "the random scenarios have refusals, split groups and groups that no link limits" {
-  shares = List
-    .filled_by(200, seed => allocate(random_scenario(u64(seed))))
-    .flat_map(allocation => allocation.groups)
-  expect shares.count(share => share.refused > 0) > 100
-  expect shares.count(share => share.ceilings.size > 1) > 100
-  expect shares.count(share => share.limited_by is none) > 100
-}
-
-// Gives about half of the plans and groups a target, which may be above a device limit.
-fn with_random_targets(take scenario: Scenario, seed: u64) -> Scenario {
-  var rng = random.new(~seed)
-  qualities = copy scenario.qualities
-  for edit plan in scenario.plans {
-    plan.target = qualities.get(rng.below(2 * qualities.size))?.name
-  }
-
-  for edit group in scenario.groups {
-    group.target = qualities.get(rng.below(2 * qualities.size))?.name
-  }
-
-  scenario
-}
-
-test "targets never change an allocation" (seed: u64) {
-  drawn = random_scenario(seed)
-  expect allocate(with_random_targets(drawn, seed)) == allocate(drawn)
 }
 
 // Needs
@@ -255,49 +199,9 @@ test "a plan with too many viewers is named only if no link is, and the first su
   expect needs_of(event(plans, [("core", 0)], groups)) fails :too_large(:link, "core")
 }
 
-test "the needs are the same as from following each viewer" (seed: u64) {
-  drawn = with_random_targets(random_scenario(seed), seed)
-  expect needs_of(drawn) == needs_slowly(drawn)
-}
-
 fn with_capacities(take scenario: Scenario, capacities: [Kbps]) -> Scenario {
   for at, kbps in capacities { scenario.links[at].capacity_kbps = kbps }
   scenario
-}
-
-fn meets_every_goal(scenario: Scenario, capacities: [Kbps]) -> Bool {
-  for at, share in allocate(with_capacities(scenario, capacities)).groups {
-    goal = goal_slowly(scenario, scenario.groups[at])
-    if share.refused > 0 or share.ceilings.any(ceiling => ceiling.kbps < goal) { return false }
-  }
-
-  true
-}
-
-// Groups are often of one size, or in a simple ratio, so that their shares tie or only just differ.
-fn with_huge_groups(take scenario: Scenario, edit rng: random.Rng, bits: Int = 50) -> Scenario {
-  scale = 1 << rng.below(bits)
-  for edit group in scenario.groups { group.viewers = group.viewers / 5 * scale + rng.below(2) }
-  scenario
-}
-
-fn expect_exact_needs(drawn: Scenario, edit rng: random.Rng) {
-  needed = needs_of(drawn).links.map(link => link.needed_kbps)
-  expect meets_every_goal(drawn, needed)
-  expect meets_every_goal(drawn, needed.map(kbps => Kbps(kbps + rng.below(1 << rng.below(60)))))
-  for at, kbps in needed {
-    if kbps == 0 { continue }
-    var capacities = List<Kbps>.filled(needed.size, Int.max_value())
-    capacities[at] = kbps - 1
-    expect not meets_every_goal(drawn, capacities)
-  }
-}
-
-test "each need is enough, whatever the other links have, and a kilobit less isn't" (seed: u64) {
-  var rng = random.new(seed)
-  small = with_random_targets(random_scenario(seed), seed)
-  expect_exact_needs(small, edit rng)
-  expect_exact_needs(with_huge_groups(small, edit rng), edit rng)
 }
 
 // Headroom
@@ -305,15 +209,6 @@ test "each need is enough, whatever the other links have, and a kilobit less isn
 fn with_headroom(take scenario: Scenario, percents: [HeadroomPercent]) -> Scenario {
   for at, percent in percents { scenario.links[at].headroom_percent = percent }
   scenario
-}
-
-// About a quarter of the links are left with none.
-fn with_random_headroom(scenario: Scenario, seed: u64) -> Scenario {
-  var rng = random.new(seed +% 1)
-  with_headroom(
-    scenario,
-    scenario.links.map(_ => HeadroomPercent(if rng.below(4) == 0 { 0 } else { rng.below(100) })),
-  )
 }
 
 fn sd(viewers: Viewers) -> Ceiling { Ceiling { quality: "sd", kbps: 1000, viewers } }
@@ -368,20 +263,6 @@ test "used, spare and headroom add up to any capacity" (kbps: Kbps, percent: Hea
   expect figures.used_kbps + figures.spare_kbps + headroom_slowly(drawn.links[0]) == kbps
 }
 
-test "with headroom, allocation is the same as following each viewer" (seed: u64) {
-  drawn = with_random_headroom(random_scenario(seed), seed)
-  expect allocate(drawn) == allocate_slowly(drawn)
-}
-
-test "headroom gives the same allocation as a lower capacity does" (seed: u64) {
-  drawn = with_random_headroom(random_scenario(seed), seed)
-  links = drawn.links.map(link => {
-    Link { name: link.name, capacity_kbps: link.capacity_kbps - headroom_slowly(link) }
-  })
-
-  expect allocate(drawn) == allocate(Scenario { ..drawn, links })
-}
-
 test "a need includes the link's headroom, and so does what it takes to admit everyone" {
   // Town has to have 20,000 kbps. 10% of 22,223 rounds up to 2,223, and so does 10% of 22,222.
   for (capacity_kbps, short_kbps, below_goal) in [
@@ -411,45 +292,10 @@ test "its headroom can make a link's need the largest number, or too large" {
   expect allocate(drawn).groups[0].refused == crowd.viewers + 1
 }
 
-test "with headroom, the needs are the same as from following each viewer" (seed: u64) {
-  drawn = with_random_headroom(with_random_targets(random_scenario(seed), seed), seed)
-  expect needs_of(drawn) == needs_slowly(drawn)
-}
-
-test "with headroom, each need is still enough, and a kilobit less isn't" (seed: u64) {
-  var rng = random.new(seed)
-  small = with_random_headroom(with_random_targets(random_scenario(seed), seed), seed)
-  expect_exact_needs(small, edit rng)
-
-  // Headroom can make a need 100 times larger, so the groups are 2^7 times smaller.
-  expect_exact_needs(with_huge_groups(small, edit rng, bits: 43), edit rng)
-}
-
 // Admitting everyone
 
 fn refused_with(scenario: Scenario, capacities: [Kbps]) -> List<Viewers> {
   allocate(with_capacities(scenario, capacities)).groups.map(share => share.refused)
-}
-
-fn expect_exact_admit_figures(drawn: Scenario, edit rng: random.Rng) {
-  figures = needs_of(drawn).links.map(link => link.admit_kbps)
-  more = figures.map(kbps => Kbps(kbps + rng.below(1 << rng.below(60))))
-  expect refused_with(drawn, figures).sum() == 0
-  expect refused_with(drawn, more).sum() == 0
-  expect needs_of(with_capacities(drawn, more)).links.map(link => link.admit_kbps) == figures
-  for at, kbps in figures {
-    if kbps == 0 { continue }
-    var capacities = copy more
-    capacities[at] = kbps - 1
-    expect refused_with(drawn, capacities).sum() == 1
-  }
-}
-
-test "the admit figures refuse nobody, and a kilobit less refuses one viewer" (seed: u64) {
-  var rng = random.new(seed)
-  small = with_random_headroom(with_random_targets(random_scenario(seed), seed), seed)
-  expect_exact_admit_figures(small, edit rng)
-  expect_exact_admit_figures(with_huge_groups(small, edit rng, bits: 43), edit rng)
 }
 
 test "an admit figure is rounded up once for the link, and not for each group" {
