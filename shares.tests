@@ -110,6 +110,64 @@ test "two like groups of a million are refused alike, and upgraded alike" {
   ]
 }
 
+test "many tiny groups can crowd out a large one" {
+  big = Group { ..town, name: "big", viewers: 1000 }
+  singles = List.filled_by(1000, at => Group { ..town, name: "g{at}", viewers: 1 })
+  only = Quality { name: "only", kbps: 800 }
+  shares = allocate(event([link("core", 800_000)], [big] + singles, qualities: [only])).groups
+  expect shares[0].ceilings == [ceiling(1, only)]
+  expect shares.filter(share => share.refused > 0).map(share => (share.name, share.refused))
+    == [("big", 999), ("g999", 1)]
+}
+
+test "a heavy plan can hold a light one at the minimum" {
+  q360 = Quality { name: "360p", kbps: 800 }
+  q720 = Quality { name: "720p", kbps: 2500 }
+  q1080 = Quality { name: "1080p", kbps: 5000 }
+  q4k = Quality { name: "4k", kbps: 15_000 }
+  plans: List<Plan> = [basic, Plan { name: "premium", weight: 7 }]
+  var scenario = event([link("core", 158_000)], [town, club], plans, [q360, q720, q1080, q4k])
+  expect allocate(scenario).groups == [
+    Share { name: "town", refused: 0, ceilings: [ceiling(10, q360)], limited_by: "core" },
+    Share { name: "club", refused: 0, ceilings: [ceiling(10, q4k)], limited_by: none },
+  ]
+
+  // At this weight, club's step to 4k ties with town's to 720p.
+  scenario.plans[1].weight = 6
+  expect allocate(scenario) == Allocation {
+    groups: [
+      Share {
+        name: "town",
+        refused: 0,
+        ceilings: [ceiling(9, q720), ceiling(1, q1080)],
+        limited_by: "core",
+      },
+      Share {
+        name: "club",
+        refused: 0,
+        ceilings: [ceiling(2, q1080), ceiling(8, q4k)],
+        limited_by: "core",
+      },
+    ],
+    links: [link_load("core", 157_500, 500)],
+  }
+}
+
+test "names are exact and may be shared across kinds, and the first full link is the limit" {
+  quality = Quality { name: "edge", kbps: 800 }
+  links = [link("Edge", 2399), link("edge", 1600)]
+  for (first, second) in [("edge", "Edge"), ("Edge", "edge")] {
+    group = Group { name: "edge", viewers: 3, links: [first, second], plan: "edge" }
+    expect allocate(event(links, [group], [Plan { name: "edge", weight: 1 }], [quality]))
+      == Allocation {
+        groups: [
+          Share { name: "edge", refused: 1, ceilings: [ceiling(2, quality)], limited_by: first },
+        ],
+        links: [link_load("Edge", 1600, 799), link_load("edge", 1600, 0)],
+      }
+  }
+}
+
 // Keeping headroom free
 
 test "headroom is rounded up, and is kept even if a viewer is refused for it" {

@@ -14,13 +14,14 @@ pub const example_with_targets = Input { text: targets_json }
 // into the text just as they're written.
 pub fn small(
   qualities: Str = `{"name": "sd", "kbps": 10}`,
+  plans: Str = `{"name": "basic", "weight": 1}`,
   links: Str = `{"name": "core", "capacity_kbps": 25}`,
   groups: Str = `{"name": "far", "viewers": 3, "links": ["core"], "plan": "basic"}, `
     + `{"name": "idle", "viewers": 0, "links": [], "plan": "basic"}`,
 ) -> Input {
   Input {
     text: """
-      \{"qualities": [{qualities}], "plans": [\{"name": "basic", "weight": 1}],
+      \{"qualities": [{qualities}], "plans": [{plans}],
        "links": [{links}],
        "groups": [{groups}]}
       """,

@@ -44,6 +44,36 @@ test "targets are accepted, and change nothing" with scenarios {
   })
 }
 
+test "a null target or device limit is the same as none, so the plan's target counts"
+    with scenarios {
+  var nulls = example_with_targets.set("groups.city-phones.target", "null")
+  for group in ["city-tv", "city-web", "island"] {
+    nulls = nulls.set("groups.{group}.target", "null").set("groups.{group}.device_limit", "null")
+  }
+
+  with_tool(() => {
+    expect run("", nulls) == CommandResult { stdout: example_tables }
+    expect run("--needs", nulls) == CommandResult { stdout: example_needs }
+  })
+}
+
+test "with one quality and nothing else, the answers are empty" with scenarios {
+  input = small(plans: "", links: "", groups: "")
+  with_tool(() => {
+    for (arguments, stdout) in [
+      ("--json", "\{\"groups\":[],\"links\":[]}\n"),
+      ("--needs --json", "\{\"links\":[],\"plans\":[]}\n"),
+      ("", "group  refused  limited by  ceilings\n\nlink  used kbps  spare kbps\n"),
+      (
+        "--needs",
+        "link  admit kbps  needed kbps  short kbps  set by\n\nplan  viewers  refused  below goal\n",
+      ),
+    ] {
+      expect run(arguments, input) == CommandResult { stdout }
+    }
+  })
+}
+
 test "--json prints the same fields as the library returns" with scenarios {
   stdout = `{"groups":[{"name":"far","refused":1,`
     + `"ceilings":[{"quality":"sd","kbps":10,"viewers":2}],"limited_by":"core"},`
@@ -255,6 +285,17 @@ test "an admit figure may be the largest number, and one more viewer is rejected
 
 // The warnings in README.md
 
+test "lowering the target of the group that sets a need may save almost nothing" with scenarios {
+  lowered = example_with_targets.set("groups.city-web.target", `"360p"`)
+  with_tool(() => {
+    needs = run("--needs", lowered).stdout
+    expect needs.contains("core    22,400,000   89,994,900           0  island\n")
+    expect needs.contains("city    20,000,000   42,100,000           0  city-tv\n")
+    expect run("--needs", lowered.set("groups.island.target", `"360p"`)).stdout
+      .contains("core    22,400,000   44,500,000           0  city-tv\n")
+  })
+}
+
 test "one kilobit in a rate can make turns tie, and swing a need" with scenarios {
   tied = example_with_targets.set("plans.basic.target", `"1080p"`)
   with_tool(() => {
@@ -311,6 +352,28 @@ test "a target that's not a quality is rejected with 1" with scenarios {
   with_tool(() => {
     expect_field_rejected("plans.basic.target", `"8k"`, "plan 'basic': {unknown}")
     expect_field_rejected("groups.far.target", `"8k"`, "group 'far': {unknown}")
+  })
+}
+
+test "of several mistakes, the next is reported as each is mended" with scenarios {
+  var input = example_with_targets
+    .set("groups.city-tv.target", `"2k"`)
+    .set("plans.premium.target", `"5k"`)
+    .set("groups.city-web.links", `["core", "cty"]`)
+    .set("groups.city-web.plan", `"gold"`)
+    .set("groups.city-web.device_limit", `"8k"`)
+  with_tool(() => {
+    expect_rejected(input, "group 'city-web': there is no link named 'cty'")
+    input = input.set("groups.city-web.links", `["core", "city"]`)
+    expect_rejected(input, "group 'city-web': there is no plan named 'gold'")
+    input = input.set("groups.city-web.plan", `"basic"`)
+    expect_rejected(input, "group 'city-web': there is no quality named '8k'")
+    input = input.set("groups.city-web.device_limit", `"4k"`)
+    expect_rejected(input, "plan 'premium': the target '5k' isn't one of the qualities")
+    input = input.set("plans.premium.target", `"720p"`)
+    expect_rejected(input, "group 'city-tv': the target '2k' isn't one of the qualities")
+    input = input.set("groups.city-tv.target", `"720p"`)
+    expect run("", input) == CommandResult { stdout: example_tables }
   })
 }
 
