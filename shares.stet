@@ -4,7 +4,7 @@
 pub module
 
 import json { Json }
-import ./src/ladder {
+import ./src/climb {
   Audience, Network, Outcome, Placement, Step, base_load, blocks, climb, has_admitted_first,
   is_consistent, is_ladder, is_lowest, is_settled, is_valid, load, traffic, had_turn,
   has_kept_turns, load_after, next_move, reached, traffic_after, was_full,

@@ -1,6 +1,6 @@
 // The rules that compare one call of the library with another. None of this runs.
 import ../shares { Allocation, Ceiling, LinkNeed, allocate, needs_of }
-import ./ladder { Network, is_valid }
+import ./climb { Network, is_valid }
 import ./need_rules {
   free_moves, goal_move, has_viewers_on, is_last, kbps_at_minimum, kbps_through, raised_through,
   sizes_link, streamed_through,

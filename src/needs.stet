@@ -2,7 +2,7 @@
 //
 // With no link full, all of a group's viewers take each of its steps. So how far a group has got
 // at any moment can be worked out without looking at the other groups, or visiting any viewer.
-import ./ladder { Network, Step, is_earlier, is_valid }
+import ./climb { Network, Step, is_earlier, is_valid }
 import ./links { crosses }
 import ./turns { Move, has_earlier_turn, is_due_before, made_after, made_through }
 import ./units { Viewers }

@@ -1,6 +1,6 @@
 // What the caller describes, by name, and how that's checked and turned into a Network.
 import json { Json }
-import ./ladder { Audience, Network, is_ladder, is_valid }
+import ./climb { Audience, Network, is_ladder, is_valid }
 import ./links { crosses, is_route }
 import ./units { HeadroomPercent, Kbps, Rate, Viewers, Weight }
 

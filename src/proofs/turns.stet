@@ -3,7 +3,7 @@
 // Viewers are frozen in their own turn, when every move made in another turn was due before theirs,
 // so it's enough that sharing is fair. After that, each move uses up as much as taking it back
 // frees.
-part of ladder
+part of climb
 
 // The schedule
 

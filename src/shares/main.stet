@@ -22,11 +22,11 @@ fn answer(input: [u8], options: Options) -> Text {
   scenario = json.decode_strict<Scenario>(input)
   if options.needs {
     needs = needs_of(scenario)
-    return if options.as_json { "{json.encode(needs)}\n" } else { report.need_tables(needs) }
+    return if options.as_json { "{json.encode(needs)}\n" } else { report.format_needs(needs) }
   }
 
   allocation = allocate(scenario)
-  if options.as_json { "{json.encode(allocation)}\n" } else { report.tables(allocation) }
+  if options.as_json { "{json.encode(allocation)}\n" } else { report.format_allocation(allocation) }
 }
 
 // Prints the message on standard error, with any control characters escaped, and returns the code.

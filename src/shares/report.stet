@@ -2,8 +2,8 @@
 import shares { Allocation, LinkLoad, LinkNeed, Needs, PlanShortfall, Share }
 import unicode
 
-pub fn tables(allocation: Allocation) -> Text {
-  "{group_table(allocation.groups)}\n{link_table(allocation.links)}"
+pub fn format_allocation(allocation: Allocation) -> Text {
+  "{group_table(allocation.groups)}\n{link_load_table(allocation.links)}"
 }
 
 fn group_table(shares: [Share]) -> Text {
@@ -21,7 +21,7 @@ fn group_table(shares: [Share]) -> Text {
   unicode.format_table(rows, [:left, :right])
 }
 
-fn link_table(loads: [LinkLoad]) -> Text {
+fn link_load_table(loads: [LinkLoad]) -> Text {
   var rows: List<List<Text>> = [["link", "used kbps", "spare kbps"]]
   for load in loads {
     rows.push([load.name, load.used_kbps.with_commas(), load.spare_kbps.with_commas()])
@@ -30,9 +30,11 @@ fn link_table(loads: [LinkLoad]) -> Text {
   unicode.format_table(rows, [:left, :right, :right])
 }
 
-pub fn need_tables(needs: Needs) -> Text { "{need_table(needs.links)}\n{plan_table(needs.plans)}" }
+pub fn format_needs(needs: Needs) -> Text {
+  "{link_need_table(needs.links)}\n{plan_table(needs.plans)}"
+}
 
-fn need_table(links: [LinkNeed]) -> Text {
+fn link_need_table(links: [LinkNeed]) -> Text {
   var rows: List<List<Text>> = [["link", "admit kbps", "needed kbps", "short kbps", "set by"]]
   for link in links {
     rows.push([

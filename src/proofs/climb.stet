@@ -1,4 +1,4 @@
-part of ladder
+part of climb
 
 // The order of the steps
 

@@ -9,7 +9,7 @@ import ./sums { sum_at_positions }
 import ./turns { Move, has_earlier_turn, is_due_before, made_after }
 import ./units { Kbps, Viewers, Weight }
 
-part proofs/ladder, proofs/turns
+part proofs/climb, proofs/turns
 
 // `top` is the highest level that the group's devices can play.
 pub data Audience { viewers: Viewers, route: List<Size>, weight: Weight, top: Size }
