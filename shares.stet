@@ -218,7 +218,7 @@ fn need_of(
 
   traffic = groups.map(at => traffic_through(network, at, last))
   proof last_carries_over(scenario, ladder, network, goals, link, groups, last)
-  proof need_carries_over(
+  proof goal_load_carries_over(
     scenario,
     ladder,
     network,

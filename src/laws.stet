@@ -30,9 +30,9 @@ pub proof fn needs_are_enough(today: Scenario, ordered: Scenario) {
       loads = range_list(0, ordered.links.size)
         .map(at => less_headroom(needs.links[at].needed_kbps, ordered.links[at].headroom_percent))
       prove every at, link in ordered.links {
-        is_need(event, link.name, loads[at]) and loads[at] <= may_carry(link)
+        is_goal_load(event, link.name, loads[at]) and loads[at] <= may_carry(link)
       } by {
-        need_carries_over(today, event, at, needs.links[at])
+        need_leaves_goal_load(today, event, at, needs.links[at])
         more_capacity_leaves_more(
           needs.links[at].needed_kbps,
           link.capacity_kbps,
@@ -63,7 +63,7 @@ pub proof fn no_need_is_padded(today: Scenario, ordered: Scenario, short: Size) 
     if ordered.links[short].capacity_kbps == needs.links[short].needed_kbps - 1 {
       stays_well_formed(today, ordered)
       event = Event { scenario: ordered, ladder: ordered.ladder(), allocation: allocate(ordered) }
-      need_carries_over(today, event, short, needs.links[short])
+      need_leaves_goal_load(today, event, short, needs.links[short])
       a_goal_is_missed(event, short)
     }
   }
@@ -82,7 +82,7 @@ pub proof fn admit_figures_are_enough(today: Scenario, ordered: Scenario) {
     if (every at, link in ordered.links { link.capacity_kbps >= needs.links[at].admit_kbps }) {
       event = Event { scenario: ordered, ladder: ordered.ladder(), allocation: allocate(ordered) }
       prove every at, link in ordered.links { has_room_for_all(event, link) } by {
-        admit_carries_over(today, event, at, needs.links[at])
+        admit_figure_leaves_room(today, event, at, needs.links[at])
       }
 
       all_are_admitted(event)
@@ -103,7 +103,7 @@ pub proof fn no_admit_figure_is_padded(today: Scenario, ordered: Scenario, short
     if ordered.links[short].capacity_kbps < needs.links[short].admit_kbps {
       stays_well_formed(today, ordered)
       event = Event { scenario: ordered, ladder: ordered.ladder(), allocation: allocate(ordered) }
-      admit_carries_over(today, event, short, needs.links[short])
+      admit_figure_leaves_room(today, event, short, needs.links[short])
       if refuses_nobody(event.allocation) { admitting_all_takes_room(event, short) }
     }
   }

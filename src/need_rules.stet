@@ -64,15 +64,14 @@ pub spec fn all_figures_fit(scenario: Scenario, ladder: [Quality]) -> Bool {
     and every plan in scenario.plans { plan_viewers(scenario, plan.name) <= Int.max_value() }
 }
 
+// The link's need fits in an Int. Admission comes first, so its admit figure is no more than that.
 pub spec fn link_fits(scenario: Scenario, ladder: [Quality], link: Link) -> Bool {
-  ladder.size > 0
-    and kbps_at_minimum(scenario, ladder, link.name) <= Int.max_value()
-    and every at in 0..scenario.groups.size {
-      if is_last(scenario, ladder, link.name, at) {
-        kbps_through(goal_move(scenario, ladder, at), link.name, scenario, ladder)
-          <= less_headroom(Int.max_value(), link.headroom_percent)
-      }
+  ladder.size > 0 and every at in 0..scenario.groups.size {
+    if is_last(scenario, ladder, link.name, at) {
+      kbps_through(goal_move(scenario, ladder, at), link.name, scenario, ladder)
+        <= less_headroom(Int.max_value(), link.headroom_percent)
     }
+  }
 }
 
 pub spec fn has_viewers_on(group: Group, link: Text) -> Bool {

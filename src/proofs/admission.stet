@@ -9,7 +9,7 @@ spec fn has_room_for_all(event: Event, link: Link) -> Bool {
 }
 
 // A link has that room just if it has its `admit_kbps`.
-proof fn admit_carries_over(today: Scenario, event: Event, at: Int, need: LinkNeed) {
+proof fn admit_figure_leaves_room(today: Scenario, event: Event, at: Int, need: LinkNeed) {
   require differ_only_in_capacities(today, event.scenario), 0 <= at < today.links.size
   require sizes_link(today, event.ladder, today.links[at], need)
 

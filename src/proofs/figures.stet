@@ -13,7 +13,7 @@ spec fn is_mapped(scenario: Scenario, ladder: [Quality], network: Network, goals
     }
 }
 
-proof fn moves_carry_over(
+proof fn free_moves_carry_over(
   scenario: Scenario,
   ladder: [Quality],
   network: Network,
@@ -51,7 +51,7 @@ proof fn traffic_carries_over(
   prove every rank in 0..ladder.size {
     by_rank[rank] == if rank < top { by_level[rank] } else { 0 }
   } by {
-    moves_carry_over(scenario, ladder, network, at, rank)
+    free_moves_carry_over(scenario, ladder, network, at, rank)
   }
 
   prove by_rank[top..].sum() == 0
@@ -90,7 +90,7 @@ proof fn last_carries_over(
     need_rules.goal_move(scenario, ladder, at)
       == last_move(network, Step { group: at, level: goals[at] })
   } by {
-    moves_carry_over(scenario, ladder, network, at, goals[at] - 1)
+    free_moves_carry_over(scenario, ladder, network, at, goals[at] - 1)
   }
 
   prove every at in 0..scenario.groups.size {
@@ -128,7 +128,7 @@ proof fn admission_carries_over(
   sum_of_terms(values, groups, terms)
 }
 
-proof fn need_carries_over(
+proof fn goal_load_carries_over(
   scenario: Scenario,
   ladder: [Quality],
   network: Network,

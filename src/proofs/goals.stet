@@ -5,10 +5,11 @@
 // back.
 part of laws
 
-// The need in another scenario
+// From a need to a load
 
-// `kbps` is what the link would carry as its last viewer reached their goal.
-spec fn is_need(event: Event, link: Text, kbps: Int) -> Bool {
+// A link's *goal load* is what it would carry as its last viewer reached their goal. Its need is
+// the least capacity that leaves that much after its headroom.
+spec fn is_goal_load(event: Event, link: Text, kbps: Int) -> Bool {
   require event.ladder.size > 0
 
   (kbps == 0 and every group in event.scenario.groups { not has_viewers_on(group, link) })
@@ -40,13 +41,13 @@ proof fn capacities_play_no_part(
   claim every at in 0..a.groups.size { goal_move(a, ladder, at) == goal_move(b, ladder, at) }
 }
 
-proof fn need_carries_over(today: Scenario, event: Event, link: Int, need: LinkNeed) {
+proof fn need_leaves_goal_load(today: Scenario, event: Event, link: Int, need: LinkNeed) {
   require differ_only_in_capacities(today, event.scenario), 0 <= link < today.links.size
   require sizes_link(today, event.ladder, today.links[link], need)
 
   spec name = today.links[link].name
   spec load = less_headroom(need.needed_kbps, today.links[link].headroom_percent)
-  claim is_need(event, name, load), is_least_for(need.needed_kbps, today.links[link], load)
+  claim is_goal_load(event, name, load), is_least_for(need.needed_kbps, today.links[link], load)
 
   if range_list(0, today.groups.size).first_where(at => {
     is_last(today, event.ladder, name, at)
@@ -177,17 +178,17 @@ proof fn more_capacity_leaves_more(smaller: Int, larger: Int, percent: Int) {
   claim less_headroom(smaller, percent) <= less_headroom(larger, percent)
 }
 
-spec fn has_needs(event: Event, needs: [Int]) -> Bool {
+spec fn can_carry_goal_loads(event: Event, loads: [Int]) -> Bool {
   require event.ladder.size > 0
 
-  needs.size == event.scenario.links.size and every at, link in event.scenario.links {
-    is_need(event, link.name, needs[at]) and needs[at] <= may_carry(link)
+  loads.size == event.scenario.links.size and every at, link in event.scenario.links {
+    is_goal_load(event, link.name, loads[at]) and loads[at] <= may_carry(link)
   }
 }
 
-proof fn need_covers(event: Event, move: Move, at: Int, link: Text, kbps: Int) {
+proof fn goal_load_covers(event: Event, move: Move, at: Int, link: Text, kbps: Int) {
   require is_allocated(event), is_real(move), 0 <= at < event.scenario.groups.size
-  require is_need(event, link, kbps), has_viewers_on(event.scenario.groups[at], link)
+  require is_goal_load(event, link, kbps), has_viewers_on(event.scenario.groups[at], link)
   require not is_due_before(goal_move(event.scenario, event.ladder, at), move)
   claim kbps_through(move, link, event.scenario, event.ladder) <= kbps
 
@@ -210,13 +211,13 @@ proof fn need_covers(event: Event, move: Move, at: Int, link: Text, kbps: Int) {
   }
 }
 
-proof fn all_get_as_far(event: Event, needs: [Int], at: Int, rank: Int) {
-  require is_allocated(event), has_needs(event, needs), has_step(event, at, rank)
+proof fn all_get_as_far(event: Event, loads: [Int], at: Int, rank: Int) {
+  require is_allocated(event), can_carry_goal_loads(event, loads), has_step(event, at, rank)
   require rank <= goal_rank(event.scenario, event.ladder, event.scenario.groups[at])
   decreases rank
   claim stop(event, at, rank).served == event.scenario.groups[at].viewers
 
-  if rank > 0 { all_get_as_far(event, needs, at, rank - 1) }
+  if rank > 0 { all_get_as_far(event, loads, at, rank - 1) }
   move = stop(event, at, rank)
   if move.served < move.waiting {
     held_back_by_a_small_link(event, at, rank)
@@ -225,13 +226,13 @@ proof fn all_get_as_far(event: Event, needs: [Int], at: Int, rank: Int) {
       event.scenario.groups[at].links.has(link.name)
         and may_carry(link) < kbps_through(move, link.name, event.scenario, event.ladder)
     }) is some(link) {
-      need_covers(event, move, at, event.scenario.links[link].name, needs[link])
+      goal_load_covers(event, move, at, event.scenario.links[link].name, loads[link])
     }
   }
 }
 
-proof fn goals_are_met(event: Event, needs: [Int]) {
-  require is_allocated(event), has_needs(event, needs)
+proof fn goals_are_met(event: Event, loads: [Int]) {
+  require is_allocated(event), can_carry_goal_loads(event, loads)
   claim meets_every_goal(event.scenario, event.ladder, event.allocation)
 
   prove every at, group in event.scenario.groups {
@@ -241,6 +242,6 @@ proof fn goals_are_met(event: Event, needs: [Int]) {
       }
   } by {
     goal = goal_rank(event.scenario, event.ladder, group)
-    all_get_as_far(event, needs, at, goal)
+    all_get_as_far(event, loads, at, goal)
   }
 }

@@ -1,7 +1,7 @@
 // Why a kilobit less than the need isn't enough.
 //
 // The link still has room for every move before its last viewer's, so all of those are made. If
-// that viewer reached their goal too, the link would be carrying its whole need.
+// that viewer reached their goal too, the link would be carrying its whole goal load.
 part of laws
 
 proof fn steps_are_no_more(event: Event, move: Move, at: Int, count: Int) {
@@ -79,7 +79,7 @@ proof fn step_below_is_done(event: Event, move: Move, at: Int, rank: Int) {
   )
 }
 
-proof fn whole_need_is_taken(event: Event, link: Int, last: Int, at: Int, rank: Int) {
+proof fn whole_load_is_carried(event: Event, link: Int, last: Int, at: Int, rank: Int) {
   require is_just_short(event, link, last), has_step(event, at, rank)
 
   spec goal = goal_rank(event.scenario, event.ladder, event.scenario.groups[last])
@@ -96,7 +96,7 @@ proof fn whole_need_is_taken(event: Event, link: Int, last: Int, at: Int, rank: 
   if move.served < raised(event, :free_by(end), at, rank) {
     if rank > 0 {
       step_below_is_done(event, end, at, rank)
-      whole_need_is_taken(event, link, last, at, rank - 1)
+      whole_load_is_carried(event, link, last, at, rank - 1)
     }
 
     prove move.waiting == event.scenario.groups[at].viewers
@@ -119,7 +119,7 @@ proof fn last_viewer_misses(event: Event, link: Int, last: Int) {
         raised(event, :free_by(end), at, rank) <= raised(event, :made, at, rank)
       }
     } by {
-      whole_need_is_taken(event, link, last, at, rank)
+      whole_load_is_carried(event, link, last, at, rank)
     }
 
     fewer_carry_less(event, :free_by(end), :made, name, last, goal)
@@ -130,7 +130,11 @@ proof fn last_viewer_misses(event: Event, link: Int, last: Int) {
 
 proof fn a_goal_is_missed(event: Event, link: Int) {
   require is_allocated(event), 0 <= link < event.scenario.links.size
-  require is_need(event, event.scenario.links[link].name, may_carry(event.scenario.links[link]) + 1)
+  require is_goal_load(
+    event,
+    event.scenario.links[link].name,
+    may_carry(event.scenario.links[link]) + 1,
+  )
   require every at, other in event.scenario.links {
     at == link or has_plenty(event.scenario, event.ladder, other)
   }
