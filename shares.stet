@@ -5,10 +5,11 @@ pub module
 
 import json { Json }
 import ./src/climb {
-  Audience, Network, Outcome, Placement, Step, base_load, blocks, climb, has_admitted_first,
-  is_consistent, is_ladder, is_lowest, is_settled, is_valid, load, traffic, had_turn,
-  has_kept_turns, load_after, next_move, reached, traffic_after, was_full,
+  Audience, Network, Outcome, Placement, Step, base_load, blocks, climb, had_turn,
+  has_admitted_first, has_kept_turns, is_consistent, is_ladder, is_lowest, is_settled, is_valid,
+  load, load_after, next_move, reached, traffic, traffic_after, was_full,
 }
+import ./src/headroom { capacity_to_carry, may_carry, usable_kbps }
 import ./src/laws  // Nothing calls these, but they're proved with the library.
 import ./src/links { crosses }
 import ./src/need_rules
@@ -18,8 +19,8 @@ import ./src/needs {
 }
 import ./src/rules { rises }
 import ./src/scenario {
-  are_rates_of, capacity_to_carry, describes, goal_rank, lists_members, goals_of, groups_by_plan,
-  is_permitted, is_well_formed, may_carry, network_of, stands_for, usable_kbps,
+  are_rates_of, describes, goal_rank, goals_of, groups_by_plan, is_permitted, is_well_formed,
+  lists_members, network_of, stands_for,
 }
 import ./src/sums { sum_of_terms }
 import ./src/turns { is_due_before, made_after }

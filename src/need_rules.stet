@@ -1,10 +1,9 @@
 // What `needs_of` is proved to return, in terms of only the scenario and its allocation. None of
 // this runs. `ladder` is the scenario's qualities from the minimum up, and a rank is a place in it.
-import ../shares { Allocation, LinkNeed, Needs, PlanShortfall, Share }
+import ../shares { Allocation, LinkNeed, PlanShortfall, Share }
+import ./headroom { is_least_for, less_headroom }
 import ./rules { step_kbps, weight_of }
-import ./scenario {
-  Group, Link, Plan, Quality, Scenario, goal_rank, is_least_for, is_permitted, less_headroom,
-}
+import ./scenario { Group, Link, Plan, Quality, Scenario, goal_rank, is_permitted }
 import ./turns { Move, is_due_before, made_through }
 
 pub spec fn sizes_every_link(scenario: Scenario, ladder: [Quality], needs: [LinkNeed]) -> Bool {

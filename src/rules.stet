@@ -1,7 +1,8 @@
 // The rules that `allocate` is proved to keep, in terms of only what it takes and what it returns.
 // None of this runs.
 import ../shares { Allocation, Ceiling, LinkLoad, Share }
-import ./scenario { Group, Quality, Scenario, is_permitted, may_carry }
+import ./headroom { may_carry }
+import ./scenario { Group, Quality, Scenario, is_permitted }
 import ./turns { Move, made_after }
 
 // The allocation has the scenario's groups and links, in order. The other rules take that as given.

@@ -1,6 +1,7 @@
 // What the caller describes, by name, and how that's checked and turned into a Network.
 import json { Json }
 import ./climb { Audience, Network, is_ladder, is_valid }
+import ./headroom { may_carry, usable_kbps }
 import ./links { crosses, is_route }
 import ./units { HeadroomPercent, Kbps, Rate, Viewers, Weight }
 
@@ -121,24 +122,6 @@ pub spec fn goal_rank(scenario: Scenario, ladder: [Quality], group: Group) -> In
   min(wanted, ladder.find_where(quality => group.device_limit == quality.name) else wanted)
 }
 
-// What's left of a capacity when that percentage of it, rounded up, is kept free.
-pub spec fn less_headroom(capacity: Int, percent: Int) -> Int {
-  claim if percent == 0 { result == capacity }
-
-  capacity - (capacity * percent).ceil_div(100)
-}
-
-// The most that a link may carry.
-pub spec fn may_carry(link: Link) -> Int {
-  less_headroom(link.capacity_kbps, link.headroom_percent)
-}
-
-// This capacity would leave just `kbps` after the link's headroom, and a kilobit less wouldn't.
-pub spec fn is_least_for(capacity: Int, link: Link, kbps: Int) -> Bool {
-  less_headroom(capacity, link.headroom_percent) == kbps
-    and (capacity == 0 or less_headroom(capacity - 1, link.headroom_percent) == kbps - 1)
-}
-
 // The qualities from the minimum up. The one at position `n` is level `n + 1` of the Network.
 pub fn Scenario.ladder(self) -> List<Quality> {
   claim is_permutation(result, @qualities)
@@ -147,22 +130,6 @@ pub fn Scenario.ladder(self) -> List<Quality> {
   }
 
   @qualities.sorted_by(quality => quality.kbps)
-}
-
-// What the link's viewers share, which is its capacity less its headroom.
-pub fn usable_kbps(link: Link) -> Kbps {
-  claim result == may_carry(link)
-
-  headroom = link.capacity_kbps.mul_div(link.headroom_percent, 100, :ceiling) else never
-  link.capacity_kbps - headroom
-}
-
-// The least capacity that leaves this much after the link's headroom, if it fits in an Int.
-pub fn capacity_to_carry(link: Link, kbps: Kbps) -> Int? {
-  claim (result is not none) == (kbps <= less_headroom(Int.max_value(), link.headroom_percent))
-  claim if result is some(capacity) { capacity >= kbps and is_least_for(capacity, link, kbps) }
-
-  kbps.mul_div(100, 100 - link.headroom_percent, :ceiling)
 }
 
 // The Network has the same links and groups as the scenario, in the same order. Its capacities

@@ -173,11 +173,6 @@ proof fn load_only_grows(event: Event, move: Move, link: Text, at: Int) {
 
 // Enough
 
-proof fn more_capacity_leaves_more(smaller: Int, larger: Int, percent: Int) {
-  require smaller <= larger, 0 <= percent <= 100
-  claim less_headroom(smaller, percent) <= less_headroom(larger, percent)
-}
-
 spec fn can_carry_goal_loads(event: Event, loads: [Int]) -> Bool {
   require event.ladder.size > 0
 
