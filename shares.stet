@@ -4,6 +4,10 @@
 pub module
 
 import json { Json }
+import ./src/checking {
+  are_rates_of, describes, goals_of, groups_by_plan, is_well_formed, lists_members, network_of,
+  stands_for,
+}
 import ./src/climb {
   Audience, Network, Outcome, Placement, Step, base_load, blocks, climb, had_turn,
   has_admitted_first, has_kept_turns, is_consistent, is_ladder, is_lowest, is_settled, is_valid,
@@ -12,16 +16,13 @@ import ./src/climb {
 import ./src/headroom { capacity_to_carry, may_carry, usable_kbps }
 import ./src/laws  // Nothing calls these, but they're proved with the library.
 import ./src/links { crosses }
-import ./src/need_rules
+import ./src/need_rules { goal_rank }
 import ./src/needs {
   all_moves, are_goals, groups_by_link, is_last_of, is_user, last_goal, last_move, lists_users,
   traffic_below, traffic_through,
 }
 import ./src/rules { rises }
-import ./src/scenario {
-  are_rates_of, describes, goal_rank, goals_of, groups_by_plan, is_permitted, is_well_formed,
-  lists_members, network_of, stands_for,
-}
+import ./src/scenario { is_permitted }
 import ./src/sums { sum_of_terms }
 import ./src/turns { is_due_before, made_after }
 import ./src/units

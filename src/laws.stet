@@ -1,16 +1,14 @@
 // The rules that compare one call of the library with another. None of this runs.
 import ../shares { Allocation, Ceiling, LinkNeed, allocate, needs_of }
+import ./checking { describes, has_known_targets, is_well_formed, keeps_routes, network_of }
 import ./climb { Network, is_valid }
 import ./headroom { is_least_for, less_headroom, may_carry, more_capacity_leaves_more }
 import ./need_rules {
-  free_moves, goal_move, has_viewers_on, is_last, kbps_at_minimum, kbps_through, raised_through,
-  sizes_link, streamed_through,
+  free_moves, goal_move, goal_rank, has_viewers_on, is_last, kbps_at_minimum, kbps_through,
+  raised_through, sizes_link, streamed_through,
 }
 import ./rules { next_move, rises, step_kbps, viewers_from }
-import ./scenario {
-  Group, Link, Plan, Quality, Scenario, describes, goal_rank, has_known_targets, is_permitted,
-  is_well_formed, keeps_routes, network_of,
-}
+import ./scenario { Group, Link, Plan, Quality, Scenario, is_permitted }
 import ./sums { sum_grows }
 import ./turns { Move, is_due_before, is_real, made_through }
 

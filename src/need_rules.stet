@@ -3,7 +3,7 @@
 import ../shares { Allocation, LinkNeed, PlanShortfall, Share }
 import ./headroom { is_least_for, less_headroom }
 import ./rules { step_kbps, weight_of }
-import ./scenario { Group, Link, Plan, Quality, Scenario, goal_rank, is_permitted }
+import ./scenario { Group, Link, Plan, Quality, Scenario, is_permitted }
 import ./turns { Move, is_due_before, made_through }
 
 pub spec fn sizes_every_link(scenario: Scenario, ladder: [Quality], needs: [LinkNeed]) -> Bool {
@@ -71,6 +71,16 @@ pub spec fn link_fits(scenario: Scenario, ladder: [Quality], link: Link) -> Bool
         <= less_headroom(Int.max_value(), link.headroom_percent)
     }
   }
+}
+
+// Where a group's goal is on the ladder. It's the group's own target, or else its plan's, or else
+// the minimum, and is never above its device limit.
+pub spec fn goal_rank(scenario: Scenario, ladder: [Quality], group: Group) -> Int {
+  claim 0 <= result < max(ladder.size, 1)
+
+  target = group.target else scenario.plans.first_where(plan => plan.name == group.plan)?.target
+  wanted = ladder.find_where(quality => target == quality.name) else 0
+  min(wanted, ladder.find_where(quality => group.device_limit == quality.name) else wanted)
 }
 
 pub spec fn has_viewers_on(group: Group, link: Text) -> Bool {

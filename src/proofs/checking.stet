@@ -1,4 +1,5 @@
-part of scenario
+// What a checked scenario has to do with its network.
+part of checking
 
 // The network says by position what the scenario says by name.
 pub spec fn describes(network: Network, scenario: Scenario, ladder: [Quality]) -> Bool {

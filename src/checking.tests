@@ -1,3 +1,5 @@
+import ./scenario { Plan }
+
 const phones = Group { name: "phones", viewers: 5, links: ["edge", "core"], plan: "premium" }
 
 const sample = Scenario {
