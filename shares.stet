@@ -4,30 +4,23 @@
 pub module
 
 import json { Json }
-import ./src/checking {
-  are_rates_of, describes, goals_of, groups_by_plan, is_well_formed, lists_members, network_of,
-  stands_for,
-}
+import ./src/checking { are_rates_of, describes, goals_of, is_well_formed, network_of, stands_for }
 import ./src/climb {
-  Audience, Network, Outcome, Placement, Step, base_load, blocks, climb, had_turn,
-  has_admitted_first, has_kept_turns, is_consistent, is_ladder, is_lowest, is_settled, is_valid,
-  load, load_after, next_move, reached, traffic, traffic_after, was_full,
+  Audience, Network, Outcome, Placement, base_load, blocks, climb, had_turn, has_admitted_first,
+  has_kept_turns, is_consistent, is_ladder, is_lowest, is_settled, is_valid, load, load_after,
+  next_move, reached, traffic, traffic_after, was_full,
 }
-import ./src/headroom { capacity_to_carry, may_carry, usable_kbps }
+import ./src/figures { link_needs, plan_shortfalls }
+import ./src/headroom { may_carry, usable_kbps }
 import ./src/laws  // Nothing calls these, but they're proved with the library.
 import ./src/links { crosses }
-import ./src/need_rules { goal_rank }
-import ./src/needs {
-  all_moves, are_goals, groups_by_link, is_last_of, is_user, last_goal, last_move, lists_users,
-  traffic_below, traffic_through,
-}
+import ./src/need_rules
 import ./src/rules { rises }
 import ./src/scenario { is_permitted }
-import ./src/sums { sum_of_terms }
 import ./src/turns { is_due_before, made_after }
 import ./src/units
 
-part src/proofs/allocation, src/proofs/fairness, src/proofs/figures, src/proofs/harm
+part src/proofs/allocation, src/proofs/fairness, src/proofs/harm
 
 // What a caller describes, and why it may be rejected.
 pub type Scenario = scenario.Scenario
@@ -170,134 +163,7 @@ pub fn needs_of(scenario: Scenario) -> Needs fails Mistake {
 
   network = network_of(scenario)
   goals = goals_of(scenario, network)
-  by_link = groups_by_link(network)
-  var links = List<LinkNeed>()
-  for at in 0..scenario.links.size {
-    invariant links.size == at and every done in 0..at {
-      need_rules.sizes_link(scenario, scenario.ladder(), scenario.links[done], links[done])
-        and need_rules.link_fits(scenario, scenario.ladder(), scenario.links[done])
-    }
-
-    links.push(need_of(at, by_link[at], scenario, network, goals))
-  }
-
-  shares = allocate(scenario).groups
-  goal_rates = goals.map(level => network.rates[level])
-  by_plan = groups_by_plan(scenario)
-  var plans = List<PlanShortfall>()
-  for at, plan in scenario.plans {
-    invariant plans.size == at and every done in 0..at {
-      need_rules.counts_plan(scenario, scenario.ladder(), shares, scenario.plans[done], plans[done])
-    }
-
-    plans.push(shortfall_of(plan, by_plan[at], scenario, shares, goal_rates))
-  }
-
+  links = link_needs(scenario, network, goals)
+  plans = plan_shortfalls(scenario, network, goals, allocate(scenario))
   Needs { links, plans }
-}
-
-fn need_of(
-  link: Size,
-  groups: [Size],
-  scenario: Scenario,
-  network: Network,
-  goals: [Size],
-) -> LinkNeed {
-  spec ladder = scenario.ladder()
-  proved require is_mapped(scenario, ladder, network, goals), link < scenario.links.size
-  proved require lists_users(groups, network, link, network.groups.size)
-  claim succeeds == need_rules.link_fits(scenario, ladder, scenario.links[link])
-  claim if succeeds {
-    need_rules.sizes_link(scenario, ladder, scenario.links[link], result)
-  }
-
-  name = scenario.links[link].name
-  at_minimum = groups.map(at => i128(network.groups[at].viewers) * network.rates[1])
-  proof users_carry_over(scenario, ladder, network, link)
-  proof admission_carries_over(scenario, ladder, network, link, groups, at_minimum)
-  last = last_goal(network, goals, groups)
-    else return LinkNeed { name, admit_kbps: 0, needed_kbps: 0, short_kbps: 0, set_by: none }
-
-  traffic = groups.map(at => traffic_through(network, at, last))
-  proof last_carries_over(scenario, ladder, network, goals, link, groups, last)
-  proof goal_load_carries_over(
-    scenario,
-    ladder,
-    network,
-    link,
-    groups,
-    last_move(network, last),
-    traffic,
-  )
-  proof needs.admission_comes_first(network, goals, groups, last, at_minimum, traffic)
-  needed_kbps = capacity_for(scenario.links[link], traffic)
-  LinkNeed {
-    name,
-    admit_kbps: capacity_for(scenario.links[link], at_minimum),
-    needed_kbps,
-    short_kbps: max(needed_kbps - scenario.links[link].capacity_kbps, 0),
-    set_by: scenario.groups[last.group].name,
-  }
-}
-
-// The capacity to order, for a link to carry what each of its groups streams.
-fn capacity_for(link: Link, streams: [i128]) -> Kbps {
-  proved require every kbps in streams { kbps >= 0 }
-
-  capacity_to_carry(link, total(:link, link.name, streams))
-    else fail Mistake.too_large(:link, link.name)
-}
-
-fn shortfall_of(
-  plan: Plan,
-  groups: [Size],
-  scenario: Scenario,
-  shares: [Share],
-  goal_rates: [Kbps],
-) -> PlanShortfall {
-  spec ladder = scenario.ladder()
-  proved require lists_members(groups, scenario, plan.name, scenario.groups.size), ladder.size > 0
-  proved require shares.size == goal_rates.size == scenario.groups.size
-  proved require every at, group in scenario.groups {
-    goal_rates[at] == ladder[goal_rank(scenario, ladder, group)].kbps
-      and shares[at].refused + rules.admitted(shares[at]) == group.viewers
-  }
-
-  claim succeeds == (need_rules.plan_viewers(scenario, plan.name) <= Int.max_value())
-  claim if succeeds {
-    need_rules.counts_plan(scenario, ladder, shares, plan, result)
-  }
-
-  sizes = groups.map(at => i128(scenario.groups[at].viewers))
-  refused = groups.map(at => i128(shares[at].refused))
-  below_goal = groups.map(at => i128(viewers_below(shares[at], goal_rates[at])))
-  proof plan_carries_over(scenario, ladder, shares, plan.name, groups, sizes, refused, below_goal)
-  PlanShortfall {
-    name: plan.name,
-    viewers: total(:plan, plan.name, sizes),
-    refused: total(:plan, plan.name, refused),
-    below_goal: total(:plan, plan.name, below_goal),
-  }
-}
-
-fn viewers_below(share: Share, kbps: Kbps) -> Viewers {
-  proved require rules.admitted(share) <= Int.max_value()
-  claim result == need_rules.admitted_below(share, kbps) <= rules.admitted(share)
-
-  share.ceilings.sum(ceiling => if ceiling.kbps < kbps { ceiling.viewers } else { 0 })
-}
-
-// Adds up one of the figures of a link or a plan.
-fn total(kind: Kind, name: Str, terms: [i128]) -> Int {
-  proved require every term in terms { term >= 0 }
-  claim succeeds == (terms.sum() <= Int.max_value())
-  claim if succeeds { result == terms.sum() and result >= 0 }
-
-  var sum = 0
-  for term in terms {
-    if term > Int.max_value() - sum { fail Mistake.too_large(kind, name) }
-    sum += Int(term)
-  }
-
-  sum
 }

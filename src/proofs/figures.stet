@@ -1,6 +1,6 @@
 // Carries what's proved of needs.stet, by position and level, over to the names and rates of
 // need_rules.stet.
-part of shares
+part of figures
 
 // The network and the goals say by position what the scenario says by name.
 spec fn is_mapped(scenario: Scenario, ladder: [Quality], network: Network, goals: [Size]) -> Bool {
