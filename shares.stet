@@ -4,13 +4,13 @@
 pub module
 
 import json { Json }
-import ./src/checking { are_rates_of, describes, goals_of, is_well_formed, network_of, stands_for }
+import ./src/checking { are_rates_of, describes, is_well_formed, resolve, stands_for }
 import ./src/climb {
   Audience, Network, Outcome, Placement, base_load, blocks, climb, had_turn, has_admitted_first,
   has_kept_turns, is_consistent, is_ladder, is_lowest, is_settled, is_valid, load, load_after,
   next_move, reached, traffic, traffic_after, was_full,
 }
-import ./src/figures { link_needs, plan_shortfalls }
+import ./src/figures { goals_of, link_needs, plan_shortfalls }
 import ./src/headroom { may_carry, usable_kbps }
 import ./src/laws  // Nothing calls these, but they're proved with the library.
 import ./src/links { crosses }
@@ -74,7 +74,7 @@ pub fn allocate(scenario: Scenario) -> Allocation fails Mistake {
   claim if succeeds { rules.refuses_evenly(scenario, result) }
   claim if succeeds { rules.treats_like_groups_alike(scenario, result) }
 
-  network = network_of(scenario)
+  network = resolve(scenario).network
   outcome = climb(network)
   ladder = scenario.ladder()
   groups = List.filled_by(scenario.groups.size, at => {
@@ -161,9 +161,9 @@ pub fn needs_of(scenario: Scenario) -> Needs fails Mistake {
     need_rules.counts_every_plan(scenario, scenario.ladder(), allocate(scenario), result.plans)
   }
 
-  network = network_of(scenario)
-  goals = goals_of(scenario, network)
-  links = link_needs(scenario, network, goals)
-  plans = plan_shortfalls(scenario, network, goals, allocate(scenario))
+  resolved = resolve(scenario)
+  goals = goals_of(scenario, resolved)
+  links = link_needs(scenario, resolved.network, goals)
+  plans = plan_shortfalls(scenario, resolved, goals, allocate(scenario))
   Needs { links, plans }
 }

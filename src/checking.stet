@@ -2,11 +2,17 @@
 import ./climb { Audience, Network, is_ladder, is_valid }
 import ./headroom { may_carry, usable_kbps }
 import ./links { crosses, is_route }
-import ./need_rules { goal_rank }
 import ./scenario { Group, Kind, Link, Mistake, Quality, Scenario, is_permitted }
 import ./units { Kbps }
 
 part proofs/checking
+
+// What checking a scenario finds out. The needs use the maps to look up targets and plans.
+pub data Resolved {
+  network: Network,
+  ranks: Map<Text, Size>,  // Each quality's position on the ladder.
+  plans: Map<Text, Size>,  // Each plan's position in the scenario.
+}
 
 // A scenario that has no `Mistake`, other than figures that are too large.
 pub spec fn is_well_formed(scenario: Scenario) -> Bool {
@@ -53,17 +59,14 @@ pub spec fn has_distinct_rates(qualities: [Quality]) -> Bool {
 // The Network has the same links and groups as the scenario, in the same order. Its capacities
 // leave out the headroom. Targets are checked and then left out, so that they can't sway an
 // allocation.
-pub fn network_of(scenario: Scenario) -> Network {
+pub fn resolve(scenario: Scenario) -> Resolved {
   claim succeeds == is_well_formed(scenario)
-  claim if succeeds {
-    is_valid(result) and describes(result, scenario, scenario.ladder())
-  }
-
-  claim if succeeds { keeps_routes(result, scenario) }
+  claim if succeeds { is_resolution(result, scenario, scenario.ladder()) }
+  claim if succeeds { keeps_routes(result.network, scenario) }
 
   ladder = scenario.ladder()
   rates = rates_by_level(ladder)
-  qualities = positions(:quality, ladder.map(quality => quality.name))
+  ranks = positions(:quality, ladder.map(quality => quality.name))
   plans = positions(:plan, scenario.plans.map(plan => plan.name))
   links = positions(:link, scenario.links.map(link => link.name))
   _ = positions(:group, scenario.groups.map(group => group.name))
@@ -85,7 +88,7 @@ pub fn network_of(scenario: Scenario) -> Network {
     route = route_of(group, links)
     weight = scenario.plans[look_up(plans, :plan, group.plan, group)].weight
     top = match group.device_limit {
-      some(name) => look_up(qualities, :quality, name, group) + 1
+      some(name) => look_up(ranks, :quality, name, group) + 1
       none => ladder.size
     }
 
@@ -93,56 +96,9 @@ pub fn network_of(scenario: Scenario) -> Network {
     groups.push(Audience { viewers: group.viewers, route, weight, top })
   }
 
-  check_targets(scenario)
-  Network { rates, capacities: scenario.links.map(usable_kbps), groups }
-}
-
-// The level that each group is meant to reach.
-pub fn goals_of(scenario: Scenario, network: Network) -> List<Size> {
-  proved require is_well_formed(scenario), is_valid(network)
-  proved require describes(network, scenario, scenario.ladder())
-  claim succeeds and result.size == scenario.groups.size
-  claim if succeeds {
-    every at in 0..result.size {
-      result[at] == goal_rank(scenario, scenario.ladder(), scenario.groups[at]) + 1
-        and result[at] <= network.groups[at].top
-    }
-  }
-
-  ladder = scenario.ladder()
-  qualities = positions(:quality, ladder.map(quality => quality.name))
-  plans = positions(:plan, scenario.plans.map(plan => plan.name))
-  List<Size>.filled_by(scenario.groups.size, at => {
-    group = scenario.groups[at]
-    proof limit_is_top(network, scenario, ladder, at)
-    match group.target else scenario.plans[plans[group.plan]].target {
-      some(name) => min(qualities[name] + 1, network.groups[at].top)
-      none => 1
-    }
-  })
-}
-
-// For each plan, the positions of its groups.
-pub fn groups_by_plan(scenario: Scenario) -> List<List<Size>> {
-  proved require is_well_formed(scenario)
-  claim succeeds and result.size == scenario.plans.size
-  claim if succeeds {
-    every at, plan in scenario.plans {
-      lists_members(result[at], scenario, plan.name, scenario.groups.size)
-    }
-  }
-
-  plans = positions(:plan, scenario.plans.map(plan => plan.name))
-  var by_plan = List.filled(scenario.plans.size, List<Size>())
-  for at, group in scenario.groups {
-    invariant every each, plan in scenario.plans {
-      lists_members(by_plan[each], scenario, plan.name, at)
-    }
-
-    by_plan[plans[group.plan]].push(at)
-  }
-
-  by_plan
+  check_targets(scenario, ranks)
+  network = Network { rates, capacities: scenario.links.map(usable_kbps), groups }
+  Resolved { network, ranks, plans }
 }
 
 fn rates_by_level(ladder: [Quality]) -> List<Kbps> {
@@ -185,16 +141,16 @@ fn look_up(known: Map<Text, Size>, kind: Kind, name: Str, group: Group) -> Size 
   known.get(name) else fail Mistake.unknown_name(group.name, kind, name)
 }
 
-fn check_targets(scenario: Scenario) {
+fn check_targets(scenario: Scenario, ranks: Map<Text, Size>) {
+  proved require is_index(ranks, scenario.ladder().map(quality => quality.name))
   claim succeeds == has_known_targets(scenario)
 
-  qualities = Set.of(scenario.qualities.map(quality => quality.name))
-  for plan in scenario.plans { check_target(qualities, :plan, plan.name, plan.target) }
-  for group in scenario.groups { check_target(qualities, :group, group.name, group.target) }
+  for plan in scenario.plans { check_target(ranks, :plan, plan.name, plan.target) }
+  for group in scenario.groups { check_target(ranks, :group, group.name, group.target) }
 }
 
-fn check_target(qualities: Set<Text>, kind: Kind, name: Str, target: Text?) {
-  if target is some(quality) and not qualities.has(quality) {
+fn check_target(ranks: Map<Text, Size>, kind: Kind, name: Str, target: Text?) {
+  if target is some(quality) and not ranks.has(quality) {
     fail Mistake.unknown_target(kind, name, quality)
   }
 }

@@ -1,6 +1,6 @@
 // Works out the figures that `needs_of` returns, by name, from what needs.stet finds by position.
 import ../shares { Allocation, LinkNeed, PlanShortfall, Share }
-import ./checking { describes, groups_by_plan, is_well_formed, lists_members }
+import ./checking { Resolved, describes, is_resolution, is_well_formed }
 import ./climb { Network, Step, is_valid }
 import ./headroom { capacity_to_carry }
 import ./need_rules { goal_rank }
@@ -9,12 +9,32 @@ import ./needs {
   traffic_below, traffic_through,
 }
 import ./rules
-import ./scenario { Kind, Link, Mistake, Plan, Quality, Scenario }
+import ./scenario { Kind, Link, Mistake, Plan, Quality, Scenario, is_permitted }
 import ./sums { sum_of_terms }
 import ./turns { is_due_before }
 import ./units { Kbps, Viewers }
 
 part proofs/figures
+
+// The level that each group is meant to reach.
+pub fn goals_of(scenario: Scenario, resolved: Resolved) -> List<Size> {
+  spec ladder = scenario.ladder()
+  proved require is_resolution(resolved, scenario, ladder)
+  claim result.size == scenario.groups.size
+  claim every at in 0..result.size {
+    result[at] == goal_rank(scenario, ladder, scenario.groups[at]) + 1
+      and result[at] <= resolved.network.groups[at].top
+  }
+
+  List<Size>.filled_by(scenario.groups.size, at => {
+    group = scenario.groups[at]
+    proof limit_is_top(resolved.network, scenario, ladder, at)
+    match group.target else scenario.plans[resolved.plans[group.plan]].target {
+      some(name) => min(resolved.ranks[name] + 1, resolved.network.groups[at].top)
+      none => 1
+    }
+  })
+}
 
 // The links
 
@@ -94,12 +114,13 @@ fn capacity_for(link: Link, streams: [i128]) -> Kbps {
 
 pub fn plan_shortfalls(
   scenario: Scenario,
-  network: Network,
+  resolved: Resolved,
   goals: [Size],
   allocation: Allocation,
 ) -> List<PlanShortfall> {
   spec ladder = scenario.ladder()
-  proved require is_mapped(scenario, ladder, network, goals)
+  proved require is_resolution(resolved, scenario, ladder)
+  proved require is_mapped(scenario, ladder, resolved.network, goals)
   proved require rules.places_every_viewer(scenario, allocation)
   claim succeeds == every plan in scenario.plans {
     need_rules.plan_viewers(scenario, plan.name) <= Int.max_value()
@@ -110,8 +131,8 @@ pub fn plan_shortfalls(
   }
 
   shares = allocation.groups
-  goal_rates = goals.map(level => network.rates[level])
-  by_plan = groups_by_plan(scenario)
+  goal_rates = goals.map(level => resolved.network.rates[level])
+  by_plan = groups_by_plan(scenario, resolved)
   var plans = List<PlanShortfall>()
   for at, plan in scenario.plans {
     invariant plans.size == at and every done in 0..at {
@@ -122,6 +143,26 @@ pub fn plan_shortfalls(
   }
 
   plans
+}
+
+// For each plan, the positions of its groups.
+fn groups_by_plan(scenario: Scenario, resolved: Resolved) -> List<List<Size>> {
+  proved require is_resolution(resolved, scenario, scenario.ladder())
+  claim result.size == scenario.plans.size
+  claim every at, plan in scenario.plans {
+    lists_members(result[at], scenario, plan.name, scenario.groups.size)
+  }
+
+  var by_plan = List.filled(scenario.plans.size, List<Size>())
+  for at, group in scenario.groups {
+    invariant every each, plan in scenario.plans {
+      lists_members(by_plan[each], scenario, plan.name, at)
+    }
+
+    by_plan[resolved.plans[group.plan]].push(at)
+  }
+
+  by_plan
 }
 
 fn shortfall_of(

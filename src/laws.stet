@@ -1,6 +1,6 @@
 // The rules that compare one call of the library with another. None of this runs.
 import ../shares { Allocation, Ceiling, LinkNeed, allocate, needs_of }
-import ./checking { describes, has_known_targets, is_well_formed, keeps_routes, network_of }
+import ./checking { describes, has_known_targets, is_well_formed, keeps_routes, resolve }
 import ./climb { Network, is_valid }
 import ./headroom { is_least_for, less_headroom, may_carry, more_capacity_leaves_more }
 import ./need_rules {
@@ -114,7 +114,7 @@ pub proof fn targets_change_nothing(a: Scenario, b: Scenario) {
   claim allocate(a) == allocate(b)
 
   is_still_well_formed(a, b)
-  network_is_the_same(a, b, a.ladder(), network_of(a), network_of(b))
+  network_is_the_same(a, b, a.ladder(), resolve(a).network, resolve(b).network)
 }
 
 // The allocation is just what taking each link's headroom off its capacity by hand would give.
@@ -123,7 +123,7 @@ pub proof fn headroom_is_as_by_hand(a: Scenario, by_hand: Scenario) {
   claim allocate(a) == allocate(by_hand)
 
   is_still_well_formed(a, by_hand)
-  network_is_the_same(a, by_hand, a.ladder(), network_of(a), network_of(by_hand))
+  network_is_the_same(a, by_hand, a.ladder(), resolve(a).network, resolve(by_hand).network)
 }
 
 pub spec fn has_headroom_taken_off(a: Scenario, by_hand: Scenario) -> Bool {

@@ -1,6 +1,14 @@
 // What a checked scenario has to do with its network.
 part of checking
 
+pub spec fn is_resolution(resolved: Resolved, scenario: Scenario, ladder: [Quality]) -> Bool {
+  is_well_formed(scenario)
+    and is_valid(resolved.network)
+    and describes(resolved.network, scenario, ladder)
+    and is_index(resolved.ranks, ladder.map(quality => quality.name))
+    and is_index(resolved.plans, scenario.plans.map(plan => plan.name))
+}
+
 // The network says by position what the scenario says by name.
 pub spec fn describes(network: Network, scenario: Scenario, ladder: [Quality]) -> Bool {
   is_permutation(ladder, scenario.qualities)
@@ -49,29 +57,4 @@ pub spec fn names_route(names: [Text], route: [Size], links: [Link]) -> Bool {
 spec fn is_index(found: Map<Text, Size>, names: [Text]) -> Bool {
   (every at, name in names { found.get(name) is some(position) and position == at })
     and every name, at in found { at < names.size and names[at] == name }
-}
-
-// The positions are those of the plan's groups among the first `count`, once each.
-pub spec fn lists_members(positions: [Size], scenario: Scenario, plan: Text, count: Int) -> Bool {
-  positions.size <= count <= scenario.groups.size
-    and (every j in 0..positions.size {
-      positions[j] < count
-        and scenario.groups[positions[j]].plan == plan
-        and every i in 0..j { positions[i] < positions[j] }
-    })
-    and every at in 0..count {
-      scenario.groups[at].plan != plan or positions.any(each => each == at)
-    }
-}
-
-proof fn limit_is_top(network: Network, scenario: Scenario, ladder: [Quality], at: Int) {
-  require is_well_formed(scenario), is_valid(network), describes(network, scenario, ladder)
-  require 0 <= at < scenario.groups.size
-
-  spec limit = ladder.find_where(quality => scenario.groups[at].device_limit == quality.name)
-  claim network.groups[at].top == (limit else ladder.size - 1) + 1
-
-  if limit is some(rank) {
-    prove is_permitted(scenario, scenario.groups[at], ladder[rank].kbps)
-  }
 }

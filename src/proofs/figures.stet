@@ -13,6 +13,31 @@ spec fn is_mapped(scenario: Scenario, ladder: [Quality], network: Network, goals
     }
 }
 
+// The positions are those of the plan's groups among the first `count`, once each.
+spec fn lists_members(positions: [Size], scenario: Scenario, plan: Text, count: Int) -> Bool {
+  positions.size <= count <= scenario.groups.size
+    and (every j in 0..positions.size {
+      positions[j] < count
+        and scenario.groups[positions[j]].plan == plan
+        and every i in 0..j { positions[i] < positions[j] }
+    })
+    and every at in 0..count {
+      scenario.groups[at].plan != plan or positions.any(each => each == at)
+    }
+}
+
+proof fn limit_is_top(network: Network, scenario: Scenario, ladder: [Quality], at: Int) {
+  require is_well_formed(scenario), is_valid(network), describes(network, scenario, ladder)
+  require 0 <= at < scenario.groups.size
+
+  spec limit = ladder.find_where(quality => scenario.groups[at].device_limit == quality.name)
+  claim network.groups[at].top == (limit else ladder.size - 1) + 1
+
+  if limit is some(rank) {
+    prove is_permitted(scenario, scenario.groups[at], ladder[rank].kbps)
+  }
+}
+
 proof fn free_moves_carry_over(
   scenario: Scenario,
   ladder: [Quality],
