@@ -10,17 +10,18 @@ import ./src/climb {
   has_kept_turns, is_consistent, is_ladder, is_lowest, is_settled, is_valid, load, load_after,
   next_move, reached, traffic, traffic_after, was_full,
 }
+import ./src/events { Event, turns_do_no_harm }
 import ./src/figures { goals_of, link_needs, plan_shortfalls }
 import ./src/headroom { may_carry, usable_kbps }
 import ./src/laws  // Nothing calls these, but they're proved with the library.
 import ./src/links { crosses }
 import ./src/need_rules
 import ./src/rules { rises }
-import ./src/scenario { is_permitted }
-import ./src/turns { is_due_before, made_after }
+import ./src/scenario
+import ./src/turns { made_after }
 import ./src/units
 
-part src/proofs/allocation, src/proofs/fairness, src/proofs/harm
+part src/proofs/allocation, src/proofs/fairness
 
 // What a caller describes, and why it may be rejected.
 pub type Scenario = scenario.Scenario
@@ -85,7 +86,7 @@ pub fn allocate(scenario: Scenario) -> Allocation fails Mistake {
   allocation = Allocation { groups, links }
   proof rules_carry_over(scenario, ladder, network, outcome, allocation)
   proof turns_carry_over(Answer { scenario, ladder, network, outcome, allocation })
-  proof turns_do_no_harm(scenario, ladder, allocation)
+  proof turns_do_no_harm(Event { scenario, ladder, allocation })
   allocation
 }
 

@@ -2,12 +2,13 @@
 import ../shares { Allocation, Ceiling, LinkNeed, allocate, needs_of }
 import ./checking { describes, has_known_targets, is_well_formed, keeps_routes, resolve }
 import ./climb { Network, is_valid }
+import ./events { Event, has_step, is_orderly, may_take, step_is_counted, stop }
 import ./headroom { is_least_for, less_headroom, may_carry, more_capacity_leaves_more }
 import ./need_rules {
   free_moves, goal_move, goal_rank, has_viewers_on, is_last, kbps_at_minimum, kbps_through,
   raised_through, sizes_link, streamed_through,
 }
-import ./rules { next_move, rises, step_kbps, viewers_from }
+import ./rules { rises, step_kbps, viewers_from }
 import ./scenario { Group, Link, Plan, Quality, Scenario, is_permitted }
 import ./sums { sum_grows }
 import ./turns { Move, is_due_before, is_real, made_through }

@@ -72,20 +72,6 @@ spec fn free(event: Event, at: Int, rank: Int) -> Move {
   free_moves(event.scenario, event.ladder, at, rank)
 }
 
-spec fn may_take(event: Event, at: Int, rank: Int) -> Bool {
-  has_step(event, at, rank)
-    and is_permitted(event.scenario, event.scenario.groups[at], event.ladder[rank].kbps)
-}
-
-proof fn step_is_counted(event: Event, at: Int, rank: Int) {
-  require is_allocated(event), has_step(event, at, rank)
-
-  spec move = stop(event, at, rank)
-  claim 0 <= move.served <= move.waiting <= event.scenario.groups[at].viewers
-  claim move.weight >= 1 and move.kbps >= 0
-  claim may_take(event, at, rank) or move.served == 0
-}
-
 // A link's load as a move is due
 
 // Viewers who were held back, with all of their group waiting, crossed a link that may carry

@@ -1,11 +1,5 @@
 // The rules about two groups follow from the other rules, with no need to look at the code.
-part of shares
-
-spec fn is_orderly(scenario: Scenario, ladder: [Quality], allocation: Allocation) -> Bool {
-  is_well_formed(scenario)
-    and rules.keeps_turns(scenario, ladder, allocation)
-    and rules.places_every_viewer(scenario, allocation)
-}
+part of events
 
 // Counting viewers
 
@@ -25,52 +19,23 @@ proof fn has_viewers_from(ceilings: [Ceiling], ceiling: Ceiling, kbps: Int) {
   claim rules.viewers_from(ceilings, kbps) >= ceiling.viewers
 }
 
-proof fn move_is_counted(
-  scenario: Scenario,
-  ladder: [Quality],
-  allocation: Allocation,
-  at: Int,
-  rank: Int,
-) {
-  require is_orderly(scenario, ladder, allocation),
-    0 <= at < scenario.groups.size,
-    0 <= rank < ladder.size
-
-  spec share = allocation.groups[at]
-  spec move = rules.next_move(scenario, ladder, at, share, rank)
-  claim 0 <= move.served <= move.waiting and move.weight >= 1
-  claim if rank == 0 {
-    move.served == rules.admitted(share) and move.served + share.refused == move.waiting
-  }
-
-  claim is_permitted(scenario, scenario.groups[at], ladder[rank].kbps) or move.served == 0
-}
-
 // A viewer who was held back would have fitted in the place of anyone who made the same step across
 // the same links. So all of those were due first.
-proof fn nobody_jumped(
-  scenario: Scenario,
-  ladder: [Quality],
-  allocation: Allocation,
-  a: Int,
-  b: Int,
-  rank: Int,
-) {
-  require is_orderly(scenario, ladder, allocation), 0 <= rank < ladder.size
-  require 0 <= a < scenario.groups.size, 0 <= b < scenario.groups.size
-  require rules.crosses_all(scenario.groups[b], scenario.groups[a].links)
-  require is_permitted(scenario, scenario.groups[a], ladder[rank].kbps)
+proof fn nobody_jumped(event: Event, a: Int, b: Int, rank: Int) {
+  require is_orderly(event), may_take(event, a, rank), has_step(event, b, rank)
+  require rules.crosses_all(event.scenario.groups[b], event.scenario.groups[a].links)
 
-  spec move = rules.next_move(scenario, ladder, a, allocation.groups[a], rank)
-  spec next = rules.next_move(scenario, ladder, b, allocation.groups[b], rank)
+  spec move = stop(event, a, rank)
+  spec next = stop(event, b, rank)
   claim if move.served < move.waiting and next.served > 0 {
-    not is_due_before(move, turns.Move { ..next, served: next.served - 1 })
+    not is_due_before(move, Move { ..next, served: next.served - 1 })
   }
 
+  Event { scenario, ladder, allocation } = event
   prove rules.had_turn(scenario, ladder, allocation, a, rank)
   if move.served < move.waiting
       and next.served > 0
-      and is_due_before(move, turns.Move { ..next, served: next.served - 1 }) {
+      and is_due_before(move, Move { ..next, served: next.served - 1 }) {
     prove made_after(move, next) >= 1
     prove every name in scenario.groups[a].links {
       rules.kbps_after(move, name, scenario, ladder, allocation.groups)
@@ -79,10 +44,10 @@ proof fn nobody_jumped(
       prove every at in 0..scenario.groups.size {
         rules.streamed_after(move, scenario, ladder, at, allocation.groups[at]) >= 0
       } by {
-        streams_a_step(move, scenario, ladder, at, allocation.groups[at], rank)
+        streams_a_step(event, move, at, rank)
       }
 
-      streams_a_step(move, scenario, ladder, b, allocation.groups[b], rank)
+      streams_a_step(event, move, b, rank)
     }
   }
 }
@@ -92,26 +57,19 @@ proof fn has_term(terms: [Int], at: Int) {
   claim terms.sum() >= terms[at]
 }
 
-proof fn streams_a_step(
-  move: turns.Move,
-  scenario: Scenario,
-  ladder: [Quality],
-  at: Int,
-  share: Share,
-  rank: Int,
-) {
-  require rises(ladder), 0 <= at < scenario.groups.size, 0 <= rank < ladder.size
+proof fn streams_a_step(event: Event, move: Move, at: Int, rank: Int) {
+  require rises(event.ladder), has_step(event, at, rank)
 
-  spec streamed = rules.streamed_after(move, scenario, ladder, at, share)
+  spec share = event.allocation.groups[at]
+  spec streamed = rules.streamed_after(move, event.scenario, event.ladder, at, share)
   claim streamed >= 0
-  claim if made_after(move, rules.next_move(scenario, ladder, at, share, rank)) >= 1 {
-    streamed >= rules.step_kbps(ladder, rank)
+  claim if made_after(move, stop(event, at, rank)) >= 1 {
+    streamed >= rules.step_kbps(event.ladder, rank)
   }
 
   has_term(
-    range_list(0, ladder.size).map(each => {
-      made_after(move, rules.next_move(scenario, ladder, at, share, each))
-        * rules.step_kbps(ladder, each)
+    range_list(0, event.ladder.size).map(each => {
+      made_after(move, stop(event, at, each)) * rules.step_kbps(event.ladder, each)
     }),
     rank,
   )
@@ -119,89 +77,67 @@ proof fn streams_a_step(
 
 // The three rules
 
-proof fn plan_is_honored(
-  scenario: Scenario,
-  ladder: [Quality],
-  allocation: Allocation,
-  a: Int,
-  b: Int,
-  ceiling: Ceiling,
-  theirs: Ceiling,
-) {
-  require is_orderly(scenario, ladder, allocation),
-    0 <= a < scenario.groups.size,
-    0 <= b < scenario.groups.size
+proof fn plan_is_honored(event: Event, a: Int, b: Int, ceiling: Ceiling, theirs: Ceiling) {
+  spec scenario = event.scenario
+  spec shares = event.allocation.groups
+
+  require is_orderly(event), 0 <= a < scenario.groups.size, 0 <= b < scenario.groups.size
   require rules.crosses_all(scenario.groups[b], scenario.groups[a].links)
   require rules.weight_of(scenario, scenario.groups[b])
     < rules.weight_of(scenario, scenario.groups[a])
-  require allocation.groups[a].ceilings.has(ceiling), allocation.groups[b].ceilings.has(theirs)
+  require shares[a].ceilings.has(ceiling), shares[b].ceilings.has(theirs)
+
   claim rules.is_best(scenario, scenario.groups[a], ceiling.kbps) or theirs.kbps <= ceiling.kbps
 
-  prove rules.places_group(scenario, scenario.groups[a], allocation.groups[a])
+  ladder = event.ladder
+  prove rules.places_group(scenario, scenario.groups[a], shares[a])
   prove ladder.any(quality => quality.kbps == ceiling.kbps)
     and ladder.any(quality => quality.kbps == theirs.kbps)
 
   if theirs.kbps > ceiling.kbps
       and ladder.find_where(quality => quality.kbps == ceiling.kbps) is some(rank) {
-    if is_permitted(scenario, scenario.groups[a], ladder[rank + 1].kbps) {
-      fewer_have_more(allocation.groups[a].ceilings, ceiling.kbps, ladder[rank + 1].kbps)
-      has_viewers_from(allocation.groups[b].ceilings, theirs, ladder[rank + 1].kbps)
-      nobody_jumped(scenario, ladder, allocation, a, b, rank + 1)
+    if may_take(event, a, rank + 1) {
+      fewer_have_more(shares[a].ceilings, ceiling.kbps, ladder[rank + 1].kbps)
+      has_viewers_from(shares[b].ceilings, theirs, ladder[rank + 1].kbps)
+      nobody_jumped(event, a, b, rank + 1)
     }
   }
 }
 
-proof fn like_groups_keep_level(
-  scenario: Scenario,
-  ladder: [Quality],
-  allocation: Allocation,
-  a: Int,
-  b: Int,
-  rank: Int,
-) {
-  require is_orderly(scenario, ladder, allocation),
-    0 <= a < b < scenario.groups.size,
-    0 <= rank < ladder.size
-  require rules.are_alike(scenario, scenario.groups[a], scenario.groups[b])
+proof fn like_groups_keep_level(event: Event, a: Int, b: Int, rank: Int) {
+  require is_orderly(event), has_step(event, a, rank), has_step(event, b, rank), a < b
+  require rules.are_alike(event.scenario, event.scenario.groups[a], event.scenario.groups[b])
   decreases rank
-  claim 0
-    <= rules.viewers_from(allocation.groups[a].ceilings, ladder[rank].kbps)
-      - rules.viewers_from(allocation.groups[b].ceilings, ladder[rank].kbps)
-    <= 1
+  claim 0 <= stop(event, a, rank).served - stop(event, b, rank).served <= 1
 
-  if rank > 0 {
-    like_groups_keep_level(scenario, ladder, allocation, a, b, rank - 1)
-  }
-
-  move_is_counted(scenario, ladder, allocation, a, rank)
-  if is_permitted(scenario, scenario.groups[a], ladder[rank].kbps) {
-    nobody_jumped(scenario, ladder, allocation, a, b, rank)
-    nobody_jumped(scenario, ladder, allocation, b, a, rank)
-    like_moves_alternate(
-      rules.next_move(scenario, ladder, a, allocation.groups[a], rank),
-      rules.next_move(scenario, ladder, b, allocation.groups[b], rank),
-    )
+  if rank > 0 { like_groups_keep_level(event, a, b, rank - 1) }
+  step_is_counted(event, a, rank)
+  if may_take(event, a, rank) {
+    nobody_jumped(event, a, b, rank)
+    nobody_jumped(event, b, a, rank)
+    like_moves_alternate(stop(event, a, rank), stop(event, b, rank))
   }
 }
 
-proof fn like_moves_alternate(a: turns.Move, b: turns.Move) {
+proof fn like_moves_alternate(a: Move, b: Move) {
   require a.kbps == b.kbps, a.weight == b.weight, a.group < b.group, 0 <= a.waiting - b.waiting <= 1
   require 0 <= a.served <= a.waiting, 0 <= b.served <= b.waiting
   require a.served == a.waiting
     or b.served == 0
-    or not is_due_before(a, turns.Move { ..b, served: b.served - 1 })
+    or not is_due_before(a, Move { ..b, served: b.served - 1 })
   require b.served == b.waiting
     or a.served == 0
-    or not is_due_before(b, turns.Move { ..a, served: a.served - 1 })
+    or not is_due_before(b, Move { ..a, served: a.served - 1 })
   claim 0 <= a.served - b.served <= 1
 }
 
-proof fn turns_do_no_harm(scenario: Scenario, ladder: [Quality], allocation: Allocation) {
-  require is_orderly(scenario, ladder, allocation)
-  claim rules.honors_plans(scenario, allocation)
-  claim rules.refuses_evenly(scenario, allocation)
-  claim rules.treats_like_groups_alike(scenario, allocation)
+pub proof fn turns_do_no_harm(event: Event) {
+  require is_orderly(event)
+  claim rules.honors_plans(event.scenario, event.allocation)
+  claim rules.refuses_evenly(event.scenario, event.allocation)
+  claim rules.treats_like_groups_alike(event.scenario, event.allocation)
 
+  Event { scenario, ladder, allocation } = event
   prove every a, heavy in scenario.groups {
     every b, light in scenario.groups {
       if rules.crosses_all(light, heavy.links)
@@ -215,7 +151,7 @@ proof fn turns_do_no_harm(scenario: Scenario, ladder: [Quality], allocation: All
         rules.is_best(scenario, heavy, ceiling.kbps) or theirs.kbps <= ceiling.kbps
       }
     } by {
-      plan_is_honored(scenario, ladder, allocation, a, b, ceiling, theirs)
+      plan_is_honored(event, a, b, ceiling, theirs)
     }
   }
 
@@ -227,8 +163,8 @@ proof fn turns_do_no_harm(scenario: Scenario, ladder: [Quality], allocation: All
       }
     }
   } by {
-    move_is_counted(scenario, ladder, allocation, b, 0)
-    nobody_jumped(scenario, ladder, allocation, a, b, 0)
+    step_is_counted(event, b, 0)
+    nobody_jumped(event, a, b, 0)
   }
 
   prove every b in 0..scenario.groups.size {
@@ -249,7 +185,7 @@ proof fn turns_do_no_harm(scenario: Scenario, ladder: [Quality], allocation: All
           - rules.viewers_from(allocation.groups[b].ceilings, ladder[rank].kbps)
         <= 1
     } by {
-      like_groups_keep_level(scenario, ladder, allocation, a, b, rank)
+      like_groups_keep_level(event, a, b, rank)
     }
   }
 }

@@ -4,27 +4,11 @@
 // loads can be compared a step at a time.
 part of laws
 
-spec data Event { scenario: Scenario, ladder: [Quality], allocation: Allocation }
-
 // The allocation keeps the rules that `allocate` is proved to.
 spec fn is_allocated(event: Event) -> Bool {
-  is_well_formed(event.scenario)
+  is_orderly(event)
     and event.ladder.size > 0
-    and rules.keeps_turns(event.scenario, event.ladder, event.allocation)
-    and rules.places_every_viewer(event.scenario, event.allocation)
     and rules.is_within_capacity(event.scenario, event.allocation)
-}
-
-spec fn has_step(event: Event, at: Int, rank: Int) -> Bool {
-  0 <= at < event.scenario.groups.size == event.allocation.groups.size
-    and 0 <= rank < event.ladder.size
-}
-
-// The first move of a step that the allocation didn't make.
-spec fn stop(event: Event, at: Int, rank: Int) -> Move {
-  require has_step(event, at, rank)
-
-  next_move(event.scenario, event.ladder, at, event.allocation.groups[at], rank)
 }
 
 // Which moves a load counts.
