@@ -84,8 +84,9 @@ pub fn allocate(scenario: Scenario) -> Allocation fails Mistake {
 
   links = List.filled_by(scenario.links.size, at => load_of(scenario.links[at], outcome.spare[at]))
   allocation = Allocation { groups, links }
-  proof rules_carry_over(scenario, ladder, network, outcome, allocation)
-  proof turns_carry_over(Answer { scenario, ladder, network, outcome, allocation })
+  spec answer = Answer { scenario, ladder, network, outcome, allocation }
+  proof rules_carry_over(answer)
+  proof turns_carry_over(answer)
   proof turns_do_no_harm(Event { scenario, ladder, allocation })
   allocation
 }

@@ -157,14 +157,20 @@ proof fn limit_is_true(both: Both) {
   }
 }
 
-spec fn is_answer(
+// A scenario and its allocation, in both forms.
+spec data Answer {
   scenario: Scenario,
   ladder: [Quality],
   network: Network,
   outcome: Outcome,
   allocation: Allocation,
-) -> Bool {
-  is_valid(network)
+}
+
+spec fn is_faithful(answer: Answer) -> Bool {
+  Answer { scenario, ladder, network, outcome, allocation } = answer
+  is_well_formed(scenario)
+    and rises(ladder)
+    and is_valid(network)
     and describes(network, scenario, ladder)
     and is_consistent(network, outcome.placements, outcome.spare)
     and reports(allocation.links, scenario.links, outcome.spare)
@@ -175,27 +181,22 @@ spec fn is_answer(
     }
 }
 
-proof fn group_carries_over(
-  scenario: Scenario,
-  ladder: [Quality],
-  network: Network,
-  outcome: Outcome,
-  allocation: Allocation,
-  at: Int,
-) {
-  require is_answer(scenario, ladder, network, outcome, allocation), 0 <= at < scenario.groups.size
+proof fn group_carries_over(answer: Answer, at: Int) {
+  require is_faithful(answer), 0 <= at < answer.scenario.groups.size
 
-  spec group = scenario.groups[at]
-  spec share = allocation.groups[at]
-  claim share.refused == 0 or rules.is_stuck(scenario, group, 0, allocation.links)
+  spec group = answer.scenario.groups[at]
+  spec share = answer.allocation.groups[at]
+  claim share.refused == 0 or rules.is_stuck(answer.scenario, group, 0, answer.allocation.links)
   claim every ceiling in share.ceilings {
-    rules.is_stuck(scenario, group, ceiling.kbps, allocation.links)
+    rules.is_stuck(answer.scenario, group, ceiling.kbps, answer.allocation.links)
   }
 
-  claim rules.places_group(scenario, group, share)
-  claim rules.has_true_limit(scenario, group, share, allocation.links)
-  claim rules.streamed(share) == traffic(network.rates, outcome.placements[at].at_level)
+  claim rules.places_group(answer.scenario, group, share)
+  claim rules.has_true_limit(answer.scenario, group, share, answer.allocation.links)
+  claim rules.streamed(share)
+    == traffic(answer.network.rates, answer.outcome.placements[at].at_level)
 
+  Answer { scenario, ladder, network, outcome, allocation } = answer
   both = Both {
     scenario,
     ladder,
@@ -213,23 +214,18 @@ proof fn group_carries_over(
   limit_is_true(both)
 }
 
-proof fn link_carries_over(
-  scenario: Scenario,
-  ladder: [Quality],
-  network: Network,
-  outcome: Outcome,
-  allocation: Allocation,
-  link: Int,
-) {
-  require is_answer(scenario, ladder, network, outcome, allocation), 0 <= link < scenario.links.size
+proof fn link_carries_over(answer: Answer, link: Int) {
+  require is_faithful(answer), 0 <= link < answer.scenario.links.size
 
-  spec name = scenario.links[link].name
-  claim rules.kbps_on(name, scenario.groups, allocation.groups)
-    == load(network, outcome.placements, link)
-  claim rules.viewers_on(name, scenario.groups, allocation.groups) * network.rates[1]
-    == base_load(network, outcome.placements, link)
-  claim rules.viewers_on(name, scenario.groups, allocation.groups) >= 0
+  spec name = answer.scenario.links[link].name
+  claim rules.kbps_on(name, answer.scenario.groups, answer.allocation.groups)
+    == load(answer.network, answer.outcome.placements, link)
+  claim rules.viewers_on(name, answer.scenario.groups, answer.allocation.groups)
+      * answer.network.rates[1]
+    == base_load(answer.network, answer.outcome.placements, link)
+  claim rules.viewers_on(name, answer.scenario.groups, answer.allocation.groups) >= 0
 
+  Answer { scenario, network, outcome, allocation, .. } = answer
   prove every at in 0..scenario.groups.size {
     rules.streamed(allocation.groups[at]) == traffic(network.rates, outcome.placements[at].at_level)
       and rules.admitted(allocation.groups[at])
@@ -237,7 +233,7 @@ proof fn link_carries_over(
       and rules.admitted(allocation.groups[at]) >= 0
       and scenario.groups[at].links.has(name) == crosses(network.groups[at].route, link)
   } by {
-    group_carries_over(scenario, ladder, network, outcome, allocation, at)
+    group_carries_over(answer, at)
   }
 
   sum_scaled(
@@ -257,21 +253,15 @@ proof fn link_carries_over(
   )
 }
 
-proof fn rules_carry_over(
-  scenario: Scenario,
-  ladder: [Quality],
-  network: Network,
-  outcome: Outcome,
-  allocation: Allocation,
-) {
-  require is_answer(scenario, ladder, network, outcome, allocation),
-    has_admitted_first(network, outcome.placements)
-  claim rules.is_within_capacity(scenario, allocation)
-  claim rules.admits_before_upgrading(scenario, allocation)
-  claim rules.leaves_no_step(scenario, allocation)
-  claim rules.places_every_viewer(scenario, allocation)
-  claim rules.names_true_limits(scenario, allocation)
+proof fn rules_carry_over(answer: Answer) {
+  require is_faithful(answer), has_admitted_first(answer.network, answer.outcome.placements)
+  claim rules.is_within_capacity(answer.scenario, answer.allocation)
+  claim rules.admits_before_upgrading(answer.scenario, answer.allocation)
+  claim rules.leaves_no_step(answer.scenario, answer.allocation)
+  claim rules.places_every_viewer(answer.scenario, answer.allocation)
+  claim rules.names_true_limits(answer.scenario, answer.allocation)
 
+  Answer { scenario, ladder, network, outcome, allocation } = answer
   prove every at, group in scenario.groups {
     share = allocation.groups[at]
     (share.refused == 0 or rules.is_stuck(scenario, group, 0, allocation.links))
@@ -281,7 +271,7 @@ proof fn rules_carry_over(
       and rules.places_group(scenario, group, share)
       and rules.has_true_limit(scenario, group, share, allocation.links)
   } by {
-    group_carries_over(scenario, ladder, network, outcome, allocation, at)
+    group_carries_over(answer, at)
   }
 
   prove every at, link in scenario.links {
@@ -291,7 +281,7 @@ proof fn rules_carry_over(
       and viewers * network.rates[1] == base_load(network, outcome.placements, at)
       and viewers >= 0
   } by {
-    link_carries_over(scenario, ladder, network, outcome, allocation, at)
+    link_carries_over(answer, at)
   }
 
   prove every quality in scenario.qualities {

@@ -1,21 +1,6 @@
 // Carries what's proved of the climb's turns over to the names and rates of rules.stet.
 part of shares
 
-// A scenario and its allocation, in both forms.
-spec data Answer {
-  scenario: Scenario,
-  ladder: [Quality],
-  network: Network,
-  outcome: Outcome,
-  allocation: Allocation,
-}
-
-spec fn is_faithful(answer: Answer) -> Bool {
-  is_well_formed(answer.scenario)
-    and rises(answer.ladder)
-    and is_answer(answer.scenario, answer.ladder, answer.network, answer.outcome, answer.allocation)
-}
-
 proof fn move_carries_over(answer: Answer, at: Int, rank: Int) {
   require is_faithful(answer), 0 <= at < answer.scenario.groups.size, 0 <= rank < answer.ladder.size
   claim rules.next_move(answer.scenario, answer.ladder, at, answer.allocation.groups[at], rank)
