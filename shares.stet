@@ -4,26 +4,20 @@
 pub module
 
 import json { Json }
-import ./src/checking { are_rates_of, describes, is_well_formed, resolve, stands_for }
-import ./src/climb {
-  Audience, Network, Outcome, Placement, base_load, blocks, climb, had_turn, has_admitted_first,
-  has_kept_turns, is_consistent, is_ladder, is_lowest, is_settled, is_valid, load, load_after,
-  next_move, reached, traffic, traffic_after, was_full,
-}
+import ./src/allocation { Answer, allocation_of, rules_carry_over, turns_carry_over }
+import ./src/checking { is_well_formed, resolve }
+import ./src/climb { climb }
 import ./src/events { Event, turns_do_no_harm }
 import ./src/figures { goals_of, link_needs, plan_shortfalls }
-import ./src/headroom { may_carry, usable_kbps }
 import ./src/laws  // Nothing calls these, but they're proved with the library.
-import ./src/links { crosses }
 import ./src/need_rules
-import ./src/rules { rises }
+import ./src/rules
 import ./src/scenario
-import ./src/turns { made_after }
 import ./src/units
 
-part src/proofs/allocation, src/proofs/fairness
+// What a caller gives
 
-// What a caller describes, and why it may be rejected.
+// A scenario, and why it may be rejected. src/scenario.stet has the fields and the cases.
 pub type Scenario = scenario.Scenario
 pub type Quality = scenario.Quality
 pub type Plan = scenario.Plan
@@ -32,12 +26,14 @@ pub type Group = scenario.Group
 pub type Mistake = scenario.Mistake
 pub type Kind = scenario.Kind
 
-// The kinds of number, each with its range.
+// The kinds of number, whose ranges are in src/units.stet.
 pub type Viewers = units.Viewers
 pub type Kbps = units.Kbps
 pub type Rate = units.Rate
 pub type Weight = units.Weight
 pub type HeadroomPercent = units.HeadroomPercent
+
+// What `allocate` returns
 
 // So many viewers of a group may play this quality, and none better.
 pub data Ceiling { quality: Text, kbps: Rate, viewers: Viewers }
@@ -59,71 +55,7 @@ pub data Allocation { groups: List<Share>, links: List<LinkLoad> }
 Allocation is Json
 Share is Json { writes_null = true }
 
-// Shares the links among the groups. It fails with a `Mistake` if the scenario has one.
-pub fn allocate(scenario: Scenario) -> Allocation fails Mistake {
-  claim terminates
-  claim never panics except ["deep recursion"]  // `Links.play` recurses, at most 64 deep.
-  claim succeeds == is_well_formed(scenario)
-  claim if succeeds { rules.is_within_capacity(scenario, result) }
-  claim if succeeds { rules.keeps_headroom_free(scenario, result) }
-  claim if succeeds { rules.admits_before_upgrading(scenario, result) }
-  claim if succeeds { rules.leaves_no_step(scenario, result) }
-  claim if succeeds { rules.places_every_viewer(scenario, result) }
-  claim if succeeds { rules.names_true_limits(scenario, result) }
-  claim if succeeds { rules.keeps_turns(scenario, scenario.ladder(), result) }
-  claim if succeeds { rules.honors_plans(scenario, result) }
-  claim if succeeds { rules.refuses_evenly(scenario, result) }
-  claim if succeeds { rules.treats_like_groups_alike(scenario, result) }
-
-  network = resolve(scenario).network
-  outcome = climb(network)
-  ladder = scenario.ladder()
-  groups = List.filled_by(scenario.groups.size, at => {
-    share_of(scenario.groups[at], outcome.placements[at], ladder, scenario.links)
-  })
-
-  links = List.filled_by(scenario.links.size, at => load_of(scenario.links[at], outcome.spare[at]))
-  allocation = Allocation { groups, links }
-  spec answer = Answer { scenario, ladder, network, outcome, allocation }
-  proof rules_carry_over(answer)
-  proof turns_carry_over(answer)
-  proof turns_do_no_harm(Event { scenario, ladder, allocation })
-  allocation
-}
-
-fn share_of(group: Group, placement: Placement, ladder: [Quality], links: [Link]) -> Share {
-  claim tells_of(result, group, placement, ladder, links)
-
-  Share {
-    name: group.name,
-    refused: placement.at_level[0],
-    ceilings: ceilings_of(placement.at_level, ladder),
-    limited_by: if placement.limit is some(link) { links[link].name } else { none },
-  }
-}
-
-fn ceilings_of(at_level: [Viewers], ladder: [Quality]) -> List<Ceiling> {
-  require 1 <= at_level.size <= ladder.size + 1
-  claim lists_levels(result, at_level, ladder), counts_levels(result, at_level, ladder)
-
-  var ceilings = List<Ceiling>()
-  for level in 1..at_level.size {
-    invariant lists_levels(ceilings, at_level[..level], ladder)
-    invariant counts_levels(ceilings, at_level[..level], ladder)
-
-    quality = ladder[level - 1]
-    viewers = at_level[level]
-    if viewers > 0 {
-      ceilings.push(Ceiling { quality: quality.name, kbps: quality.kbps, viewers })
-    }
-  }
-
-  ceilings
-}
-
-fn load_of(link: Link, spare_kbps: Kbps) -> LinkLoad {
-  LinkLoad { name: link.name, used_kbps: usable_kbps(link) - spare_kbps, spare_kbps }
-}
+// What `needs_of` returns
 
 // Each figure is real capacity, to order, so it includes the link's headroom.
 pub data LinkNeed {
@@ -147,6 +79,35 @@ pub data Needs { links: List<LinkNeed>, plans: List<PlanShortfall> }
 
 Needs is Json
 LinkNeed is Json { writes_null = true }
+
+// The functions
+
+// Shares the links among the groups. It fails with a `Mistake` if the scenario has one.
+pub fn allocate(scenario: Scenario) -> Allocation fails Mistake {
+  claim terminates
+  claim never panics except ["deep recursion"]  // `Links.play` recurses, at most 64 deep.
+  claim succeeds == is_well_formed(scenario)
+  claim if succeeds { rules.is_within_capacity(scenario, result) }
+  claim if succeeds { rules.keeps_headroom_free(scenario, result) }
+  claim if succeeds { rules.admits_before_upgrading(scenario, result) }
+  claim if succeeds { rules.leaves_no_step(scenario, result) }
+  claim if succeeds { rules.places_every_viewer(scenario, result) }
+  claim if succeeds { rules.names_true_limits(scenario, result) }
+  claim if succeeds { rules.keeps_turns(scenario, scenario.ladder(), result) }
+  claim if succeeds { rules.honors_plans(scenario, result) }
+  claim if succeeds { rules.refuses_evenly(scenario, result) }
+  claim if succeeds { rules.treats_like_groups_alike(scenario, result) }
+
+  network = resolve(scenario).network
+  outcome = climb(network)
+  allocation = allocation_of(scenario, outcome)
+  spec ladder = scenario.ladder()
+  spec answer = Answer { scenario, ladder, network, outcome, allocation }
+  proof rules_carry_over(answer)
+  proof turns_carry_over(answer)
+  proof turns_do_no_harm(Event { scenario, ladder, allocation })
+  allocation
+}
 
 // Works out the capacity that each link needs for every viewer to reach their goal, and who misses
 // theirs today. It fails with a `Mistake` if the scenario has one, or if a figure is too large.

@@ -1,6 +1,6 @@
 // Carries what's proved of `climb`, by position and level, over to the names and rates of
 // rules.stet.
-part of shares
+part of allocation
 
 spec fn is_ceiling_at(
   ceiling: Ceiling,
@@ -158,7 +158,7 @@ proof fn limit_is_true(both: Both) {
 }
 
 // A scenario and its allocation, in both forms.
-spec data Answer {
+pub spec data Answer {
   scenario: Scenario,
   ladder: [Quality],
   network: Network,
@@ -253,7 +253,7 @@ proof fn link_carries_over(answer: Answer, link: Int) {
   )
 }
 
-proof fn rules_carry_over(answer: Answer) {
+pub proof fn rules_carry_over(answer: Answer) {
   require is_faithful(answer), has_admitted_first(answer.network, answer.outcome.placements)
   claim rules.is_within_capacity(answer.scenario, answer.allocation)
   claim rules.admits_before_upgrading(answer.scenario, answer.allocation)

@@ -1,5 +1,5 @@
 // Carries what's proved of the climb's turns over to the names and rates of rules.stet.
-part of shares
+part of allocation
 
 proof fn move_carries_over(answer: Answer, at: Int, rank: Int) {
   require is_faithful(answer), 0 <= at < answer.scenario.groups.size, 0 <= rank < answer.ladder.size
@@ -83,7 +83,7 @@ proof fn turn_carries_over(answer: Answer, at: Int, rank: Int) {
   }
 }
 
-proof fn turns_carry_over(answer: Answer) {
+pub proof fn turns_carry_over(answer: Answer) {
   require is_faithful(answer),
     has_kept_turns(answer.network, answer.outcome.placements, answer.outcome.spare)
   claim rules.keeps_turns(answer.scenario, answer.ladder, answer.allocation)
