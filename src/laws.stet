@@ -1,6 +1,8 @@
 // The rules that compare one call of the library with another. None of this runs.
 import ../shares { Allocation, Ceiling, LinkNeed, allocate, needs_of }
-import ./checking { describes, has_known_targets, is_well_formed, keeps_routes, resolve }
+import ./checking {
+  describes, has_known_targets, is_well_formed, keeps_routes, resolve, stays_well_formed,
+}
 import ./climb { Network, is_valid }
 import ./events { Event, has_step, is_orderly, may_take, step_is_counted, stop }
 import ./headroom { is_least_for, less_headroom, may_carry, more_capacity_leaves_more }
@@ -114,7 +116,7 @@ pub proof fn targets_change_nothing(a: Scenario, b: Scenario) {
   require differ_only_in_targets(a, b), is_well_formed(a), has_known_targets(b)
   claim allocate(a) == allocate(b)
 
-  is_still_well_formed(a, b)
+  stays_well_formed(a, b)
   network_is_the_same(a, b, a.ladder(), resolve(a).network, resolve(b).network)
 }
 
@@ -123,7 +125,7 @@ pub proof fn headroom_is_as_by_hand(a: Scenario, by_hand: Scenario) {
   require has_headroom_taken_off(a, by_hand), is_well_formed(a)
   claim allocate(a) == allocate(by_hand)
 
-  is_still_well_formed(a, by_hand)
+  stays_well_formed(a, by_hand)
   network_is_the_same(a, by_hand, a.ladder(), resolve(a).network, resolve(by_hand).network)
 }
 

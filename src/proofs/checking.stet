@@ -58,3 +58,19 @@ spec fn is_index(found: Map<Text, Size>, names: [Text]) -> Bool {
   (every at, name in names { found.get(name) is some(position) and position == at })
     and every name, at in found { at < names.size and names[at] == name }
 }
+
+// The two may differ in their targets, and in any number but a quality's rate.
+pub spec fn have_same_names(a: Scenario, b: Scenario) -> Bool {
+  a.qualities == b.qualities
+    and a.plans.map(plan => plan.name) == b.plans.map(plan => plan.name)
+    and a.links.map(link => link.name) == b.links.map(link => link.name)
+    and a.groups.size == b.groups.size
+    and every at, group in b.groups {
+      group == Group { ..a.groups[at], viewers: group.viewers, target: group.target }
+    }
+}
+
+pub proof fn stays_well_formed(a: Scenario, b: Scenario) {
+  require have_same_names(a, b), is_well_formed(a), has_known_targets(b)
+  claim is_well_formed(b), a.ladder() == b.ladder()
+}

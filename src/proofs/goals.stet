@@ -24,11 +24,6 @@ spec fn is_goal_load(event: Event, link: Text, kbps: Int) -> Bool {
     }
 }
 
-proof fn stays_well_formed(today: Scenario, ordered: Scenario) {
-  require differ_only_in_capacities(today, ordered), is_well_formed(today)
-  claim is_well_formed(ordered), today.ladder() == ordered.ladder()
-}
-
 proof fn capacities_play_no_part(
   a: Scenario,
   b: Scenario,

@@ -6,11 +6,6 @@ spec fn are_variants(a: Scenario, b: Scenario) -> Bool {
   differ_only_in_targets(a, b) or has_headroom_taken_off(a, b)
 }
 
-proof fn is_still_well_formed(a: Scenario, b: Scenario) {
-  require are_variants(a, b), is_well_formed(a), has_known_targets(b)
-  claim is_well_formed(b), a.ladder() == b.ladder()
-}
-
 spec fn is_network_of(network: Network, scenario: Scenario, ladder: [Quality]) -> Bool {
   is_well_formed(scenario)
     and is_valid(network)
