@@ -10,7 +10,7 @@ import ./needs {
 }
 import ./rules
 import ./scenario { Kind, Link, Mistake, Plan, Quality, Scenario, is_permitted }
-import ./sums { sum_of_terms }
+import ./sums { is_selection, sum_of_terms }
 import ./turns { is_due_before }
 import ./units { Kbps, Viewers }
 

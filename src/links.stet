@@ -6,7 +6,7 @@
 //
 // An audience may be millions, so the code gets the same answer without visiting each viewer. It
 // serves many at once wherever the links have room for all that's asked of them.
-import ./sums { sum_at_positions }
+import ./sums { is_rising, sum_at_positions }
 import ./units { Kbps, Rate, Viewers }
 
 part proofs/links, proofs/sharing

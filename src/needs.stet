@@ -4,6 +4,7 @@
 // at any moment can be worked out without looking at the other groups, or visiting any viewer.
 import ./climb { Network, Step, is_earlier, is_valid }
 import ./links { crosses }
+import ./sums { is_selection }
 import ./turns { Move, has_earlier_turn, is_due_before, made_after, made_through }
 import ./units { Viewers }
 

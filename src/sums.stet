@@ -1,4 +1,15 @@
-// Facts about sums that the proofs of more than one module need. None of this runs.
+// General facts about sums, and about the positions that a sum is taken over. None of this runs.
+
+pub spec fn is_rising(positions: [Size]) -> Bool {
+  every j in 0..positions.size {
+    every i in 0..j { positions[i] < positions[j] }
+  }
+}
+
+// These are some of the first `count` positions, in order and once each.
+pub spec fn is_selection(positions: [Size], count: Int) -> Bool {
+  positions.size <= count and is_rising(positions) and every at in positions { at < count }
+}
 
 // If values are 0 except at some distinct positions, those positions have the whole sum.
 pub proof fn sum_at_positions(values: [Int], positions: [Size]) {
@@ -19,13 +30,8 @@ pub proof fn sum_at_positions(values: [Int], positions: [Size]) {
 
 // The same, for terms that the code has listed.
 pub proof fn sum_of_terms(values: [Int], positions: [Size], terms: [i128]) {
-  require terms.size == positions.size
-  require every j in 0..positions.size {
-    positions[j] < values.size
-      and terms[j] == values[positions[j]]
-      and every i in 0..j { positions[i] < positions[j] }
-  }
-
+  require is_selection(positions, values.size), terms.size == positions.size
+  require every j, at in positions { terms[j] == values[at] }
   require every at in 0..values.size { values[at] == 0 or positions.any(each => each == at) }
   claim values.sum() == terms.sum()
 

@@ -13,17 +13,11 @@ spec fn is_mapped(scenario: Scenario, ladder: [Quality], network: Network, goals
     }
 }
 
-// The positions are those of the plan's groups among the first `count`, once each.
+// The positions are those of the plan's groups among the first `count`.
 spec fn lists_members(positions: [Size], scenario: Scenario, plan: Text, count: Int) -> Bool {
-  positions.size <= count <= scenario.groups.size
-    and (every j in 0..positions.size {
-      positions[j] < count
-        and scenario.groups[positions[j]].plan == plan
-        and every i in 0..j { positions[i] < positions[j] }
-    })
-    and every at in 0..count {
-      scenario.groups[at].plan != plan or positions.any(each => each == at)
-    }
+  count <= scenario.groups.size and is_selection(positions, count) and every at in 0..count {
+    positions.any(each => each == at) == (scenario.groups[at].plan == plan)
+  }
 }
 
 proof fn limit_is_top(network: Network, scenario: Scenario, ladder: [Quality], at: Int) {

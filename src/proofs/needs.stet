@@ -9,17 +9,11 @@ pub spec fn is_user(network: Network, at: Int, link: Int) -> Bool {
     and crosses(network.groups[at].route, link)
 }
 
-// The positions are those of the link's users among the first `count` groups, once each.
+// The positions are those of the link's users among the first `count` groups.
 pub spec fn lists_users(positions: [Size], network: Network, link: Int, count: Int) -> Bool {
-  positions.size <= count
-    and (every j in 0..positions.size {
-      positions[j] < count
-        and is_user(network, positions[j], link)
-        and every i in 0..j { positions[i] < positions[j] }
-    })
-    and every at in 0..count {
-      not is_user(network, at, link) or positions.any(each => each == at)
-    }
+  is_selection(positions, count) and every at in 0..count {
+    positions.any(each => each == at) == is_user(network, at, link)
+  }
 }
 
 // Steps as moves

@@ -131,12 +131,6 @@ proof fn demand_covers(requests: [Request], grants: [Grant], at: Int, link: Int,
 
 // The tally
 
-spec fn is_rising(positions: [Size]) -> Bool {
-  every j in 0..positions.size {
-    every i in 0..j { positions[i] < positions[j] }
-  }
-}
-
 // The positions are in order, and have every request that's owed anything.
 spec fn covers_waiting(
   requests: [Request],
