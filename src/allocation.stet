@@ -4,8 +4,8 @@ import ../shares { Allocation, Ceiling, LinkLoad, Share }
 import ./checking { are_rates_of, describes, is_well_formed, stands_for }
 import ./climb {
   Audience, Network, Outcome, Placement, base_load, blocks, had_turn, has_admitted_first,
-  has_kept_turns, is_consistent, is_ladder, is_lowest, is_settled, is_valid, load, load_after,
-  next_move, reached, traffic, traffic_after, was_full,
+  has_kept_turns, is_consistent, is_ladder, is_lowest, is_settled, is_valid, left_at_level, load,
+  load_after, next_move, reached, traffic, traffic_after, was_full,
 }
 import ./headroom { may_carry, usable_kbps }
 import ./links { crosses }

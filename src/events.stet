@@ -2,9 +2,10 @@
 // look at the code. None of this runs.
 import ../shares { Allocation, Ceiling }
 import ./checking { is_well_formed }
-import ./rules { rises }
+import ./rules { fewer_have_more, has_viewers_from, rises }
 import ./scenario { Quality, Scenario, is_permitted }
-import ./turns { Move, is_due_before, made_after }
+import ./sums { has_term }
+import ./turns { Move, is_due_before, like_moves_alternate, made_after }
 
 part proofs/harm
 

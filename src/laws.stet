@@ -1,5 +1,5 @@
 // The rules that compare one call of the library with another. None of this runs.
-import ../shares { Allocation, Ceiling, LinkNeed, allocate, needs_of }
+import ../shares { Allocation, LinkNeed, allocate, needs_of }
 import ./checking {
   describes, has_known_targets, is_well_formed, keeps_routes, resolve, stays_well_formed,
 }
@@ -10,7 +10,7 @@ import ./need_rules {
   free_moves, goal_move, goal_rank, has_viewers_on, is_last, kbps_at_minimum, kbps_through,
   raised_through, sizes_link, streamed_through,
 }
-import ./rules { rises, step_kbps, viewers_from }
+import ./rules { rises, step_kbps, steps_add_up }
 import ./scenario { Group, Link, Plan, Quality, Scenario, is_permitted }
 import ./sums { sum_grows }
 import ./turns { Move, is_due_before, is_real, made_through }

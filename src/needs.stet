@@ -5,7 +5,7 @@
 import ./climb { Network, Step, is_earlier, is_valid }
 import ./links { crosses }
 import ./sums { is_selection }
-import ./turns { Move, has_earlier_turn, is_due_before, made_after, made_through }
+import ./turns { Move, has_earlier_turn, is_due_before, last_is_counted, made_after, made_through }
 import ./units { Viewers }
 
 part proofs/needs

@@ -5,6 +5,8 @@ import ./headroom { may_carry }
 import ./scenario { Group, Quality, Scenario, is_permitted }
 import ./turns { Move, made_after }
 
+part proofs/ceilings
+
 // The allocation has the scenario's groups and links, in order. The other rules take that as given.
 pub spec fn lines_up(scenario: Scenario, allocation: Allocation) -> Bool {
   allocation.groups.size == scenario.groups.size

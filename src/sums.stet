@@ -43,3 +43,9 @@ pub proof fn sum_grows(before: [Int], after: [Int], at: Int) {
   require 0 <= at < before.size == after.size, every i in 0..before.size { before[i] <= after[i] }
   claim after.sum() - before.sum() >= after[at] - before[at]
 }
+
+// If no term is negative, the sum is at least any one of them.
+pub proof fn has_term(terms: [Int], at: Int) {
+  require 0 <= at < terms.size, every term in terms { term >= 0 }
+  claim terms.sum() >= terms[at]
+}

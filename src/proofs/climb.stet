@@ -105,6 +105,16 @@ proof fn all_were_taken(network: Network, steps: [Step], placements: [Placement]
   claim every at in 0..placements.size { placements[at].at_level.size > network.groups[at].top }
 }
 
+// Counting viewers
+
+// The viewers who reached one level, and not the next, are those who are at it.
+pub proof fn left_at_level(at_level: [Viewers], level: Int) {
+  require 0 <= level < at_level.size
+  claim reached(at_level, level) == reached(at_level, level + 1) + at_level[level]
+  claim reached(at_level, level) < at_level.sum()
+    or every below in 0..level { at_level[below] == 0 }
+}
+
 // Raising one group
 
 spec fn is_raised(before: Placement, after: Placement, grant: Grant) -> Bool {

@@ -55,14 +55,6 @@ proof fn load_after_carries_over(answer: Answer, move: turns.Move, link: Int) {
   }
 }
 
-// The viewers who reached one level, and not the next, are those who are at it.
-proof fn left_at_level(at_level: [Viewers], level: Int) {
-  require 0 <= level < at_level.size
-  claim reached(at_level, level) == reached(at_level, level + 1) + at_level[level]
-  claim reached(at_level, level) < at_level.sum()
-    or every below in 0..level { at_level[below] == 0 }
-}
-
 proof fn turn_carries_over(answer: Answer, at: Int, rank: Int) {
   require is_faithful(answer), 0 <= at < answer.scenario.groups.size, 0 <= rank < answer.ladder.size
   require has_kept_turns(answer.network, answer.outcome.placements, answer.outcome.spare)

@@ -1,23 +1,7 @@
 // The rules about two groups follow from the other rules, with no need to look at the code.
 part of events
 
-// Counting viewers
-
-proof fn fewer_have_more(ceilings: [Ceiling], lower: Int, higher: Int) {
-  require lower <= higher
-  claim 0 <= rules.viewers_from(ceilings, higher)
-  claim rules.viewers_from(ceilings, higher) <= rules.viewers_from(ceilings, lower)
-  claim every ceiling in ceilings {
-    if lower <= ceiling.kbps < higher {
-      rules.viewers_from(ceilings, higher) + ceiling.viewers <= rules.viewers_from(ceilings, lower)
-    }
-  }
-}
-
-proof fn has_viewers_from(ceilings: [Ceiling], ceiling: Ceiling, kbps: Int) {
-  require ceilings.has(ceiling), ceiling.kbps >= kbps
-  claim rules.viewers_from(ceilings, kbps) >= ceiling.viewers
-}
+// Nobody jumps the queue
 
 // A viewer who was held back would have fitted in the place of anyone who made the same step across
 // the same links. So all of those were due first.
@@ -50,11 +34,6 @@ proof fn nobody_jumped(event: Event, a: Int, b: Int, rank: Int) {
       streams_a_step(event, move, b, rank)
     }
   }
-}
-
-proof fn has_term(terms: [Int], at: Int) {
-  require 0 <= at < terms.size, every term in terms { term >= 0 }
-  claim terms.sum() >= terms[at]
 }
 
 proof fn streams_a_step(event: Event, move: Move, at: Int, rank: Int) {
@@ -117,18 +96,6 @@ proof fn like_groups_keep_level(event: Event, a: Int, b: Int, rank: Int) {
     nobody_jumped(event, b, a, rank)
     like_moves_alternate(stop(event, a, rank), stop(event, b, rank))
   }
-}
-
-proof fn like_moves_alternate(a: Move, b: Move) {
-  require a.kbps == b.kbps, a.weight == b.weight, a.group < b.group, 0 <= a.waiting - b.waiting <= 1
-  require 0 <= a.served <= a.waiting, 0 <= b.served <= b.waiting
-  require a.served == a.waiting
-    or b.served == 0
-    or not is_due_before(a, Move { ..b, served: b.served - 1 })
-  require b.served == b.waiting
-    or a.served == 0
-    or not is_due_before(b, Move { ..a, served: a.served - 1 })
-  claim 0 <= a.served - b.served <= 1
 }
 
 pub proof fn turns_do_no_harm(event: Event) {

@@ -108,30 +108,6 @@ proof fn fewer_carry_less(event: Event, few: Moves, many: Moves, link: Text, at:
 
 // The loads that the rules name
 
-// A viewer's rate is the sum of the steps that lead to it.
-proof fn steps_add_up(ceilings: [Ceiling], ladder: [Quality], count: Int) {
-  require rises(ladder), 1 <= count <= ladder.size
-  require every ceiling in ceilings { ladder.any(quality => quality.kbps == ceiling.kbps) }
-  decreases count
-  claim range_list(0, count)
-      .sum(rank => viewers_from(ceilings, ladder[rank].kbps) * step_kbps(ladder, rank))
-    == ceilings.sum(ceiling => ceiling.viewers * min(ceiling.kbps, ladder[count - 1].kbps))
-
-  if count > 1 { steps_add_up(ceilings, ladder, count - 1) }
-  one_step_adds(
-    ceilings,
-    ladder[count - 1].kbps - step_kbps(ladder, count - 1),
-    ladder[count - 1].kbps,
-  )
-}
-
-proof fn one_step_adds(ceilings: [Ceiling], from: Int, to: Int) {
-  require 0 <= from < to, every ceiling in ceilings { ceiling.kbps <= from or ceiling.kbps >= to }
-  claim ceilings.sum(ceiling => ceiling.viewers * min(ceiling.kbps, to))
-    == ceilings.sum(ceiling => ceiling.viewers * min(ceiling.kbps, from))
-      + viewers_from(ceilings, to) * (to - from)
-}
-
 proof fn group_streams(event: Event, move: Move, at: Int) {
   require is_allocated(event), 0 <= at < event.scenario.groups.size
 

@@ -107,26 +107,3 @@ proof fn traffic_includes_admission(network: Network, at: Int, move: Move, end: 
 
   if end > 2 { traffic_includes_admission(network, at, move, end - 1) }
 }
-
-// How many of a step's moves are due after a group's last viewer.
-proof fn last_is_counted(last: Move, all: Move) {
-  require last.waiting >= 1, last.served == last.waiting - 1, all.served == all.waiting >= 1
-
-  spec in_tie = if all.group <= last.group {
-    (all.waiting - 1) / last.waiting
-  } else {
-    all.waiting / last.waiting
-  }
-
-  spec later = if has_earlier_turn(all, last) {
-    0
-  } else if has_earlier_turn(last, all) {
-    all.served
-  } else {
-    in_tie
-  }
-
-  claim made_after(last, all) == later, 0 <= in_tie <= all.served
-
-  turns.last_ones_are_after(last, all, later)
-}

@@ -63,3 +63,39 @@ pub proof fn freezing_only_delays(move: Move, next: Move, all: Move) {
     first_ones_are_through(move, all, served)
   }
 }
+
+// How many of a step's moves are due after a group's last viewer.
+pub proof fn last_is_counted(last: Move, all: Move) {
+  require last.waiting >= 1, last.served == last.waiting - 1, all.served == all.waiting >= 1
+
+  spec in_tie = if all.group <= last.group {
+    (all.waiting - 1) / last.waiting
+  } else {
+    all.waiting / last.waiting
+  }
+
+  spec later = if has_earlier_turn(all, last) {
+    0
+  } else if has_earlier_turn(last, all) {
+    all.served
+  } else {
+    in_tie
+  }
+
+  claim made_after(last, all) == later, 0 <= in_tie <= all.served
+
+  last_ones_are_after(last, all, later)
+}
+
+// Of two like groups in one turn, the one that's listed first is level or one viewer ahead.
+pub proof fn like_moves_alternate(a: Move, b: Move) {
+  require a.kbps == b.kbps, a.weight == b.weight, a.group < b.group, 0 <= a.waiting - b.waiting <= 1
+  require 0 <= a.served <= a.waiting, 0 <= b.served <= b.waiting
+  require a.served == a.waiting
+    or b.served == 0
+    or not is_due_before(a, Move { ..b, served: b.served - 1 })
+  require b.served == b.waiting
+    or a.served == 0
+    or not is_due_before(b, Move { ..a, served: a.served - 1 })
+  claim 0 <= a.served - b.served <= 1
+}
