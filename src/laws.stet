@@ -28,6 +28,8 @@ pub proof fn needs_are_enough(today: Scenario, ordered: Scenario) {
 
   if needs_of(today) returns needs {
     if (every at, link in ordered.links { link.capacity_kbps >= needs.links[at].needed_kbps }) {
+      // So the ordered scenario can be allocated too.
+      stays_well_formed(today, ordered)
       event = Event { scenario: ordered, ladder: ordered.ladder(), allocation: allocate(ordered) }
       loads = range_list(0, ordered.links.size)
         .map(at => less_headroom(needs.links[at].needed_kbps, ordered.links[at].headroom_percent))
@@ -82,6 +84,8 @@ pub proof fn admit_figures_are_enough(today: Scenario, ordered: Scenario) {
 
   if needs_of(today) returns needs {
     if (every at, link in ordered.links { link.capacity_kbps >= needs.links[at].admit_kbps }) {
+      // So the ordered scenario can be allocated too.
+      stays_well_formed(today, ordered)
       event = Event { scenario: ordered, ladder: ordered.ladder(), allocation: allocate(ordered) }
       prove every at, link in ordered.links { has_room_for_all(event, link) } by {
         admit_figure_leaves_room(today, event, at, needs.links[at])
