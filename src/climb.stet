@@ -225,6 +225,8 @@ pub fn climb(network: Network) -> Outcome {
 
     // No upgrade changes who was refused.
     invariant keeps_admission(admitted, placements)
+
+    // The groups have been offered just the steps so far.
     invariant has_taken(steps, start, placements)
 
     // Only whole turns have been taken.

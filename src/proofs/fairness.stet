@@ -34,8 +34,6 @@ proof fn traffic_after_carries_over(answer: Answer, move: turns.Move, at: Int) {
   prove every rank in 0..answer.ladder.size { by_rank[rank] == by_level[rank] } by {
     move_carries_over(answer, at, rank)
   }
-
-  prove by_rank == by_level
 }
 
 proof fn load_after_carries_over(answer: Answer, move: turns.Move, link: Int) {

@@ -94,6 +94,8 @@ proof fn like_groups_keep_level(event: Event, a: Int, b: Int, rank: Int) {
   if may_take(event, a, rank) {
     nobody_jumped(event, a, b, rank)
     nobody_jumped(event, b, a, rank)
+
+    // Neither group went ahead of the other, so they took places by turns.
     like_moves_alternate(stop(event, a, rank), stop(event, b, rank))
   }
 }
